@@ -1,0 +1,76 @@
+// Shares one hour's demand among its sources, cheapest first.
+import ./amounts { Kw, Price }
+
+// What a source can give in one hour. It has to give `low`, and can be raised as far as `high`.
+pub data Offer { low: Kw, high: Kw, price: Price } where low <= high
+
+// `outputs` has an item for each offer, in the same order.
+pub data Dispatch { outputs: List<Int>, shortfall: Int, surplus: Int }
+
+pub fn Dispatch.supply(self) -> Int { @outputs.sum() }
+
+pub spec fn is_within_ranges(offers: [Offer], outputs: [Int]) -> Bool {
+  outputs.size == offers.size
+    and every i in 0..offers.size { offers[i].low <= outputs[i] <= offers[i].high }
+}
+
+// No kilowatt could be moved from a dearer source to a cheaper one.
+pub spec fn is_cheapest_first(offers: [Offer], outputs: [Int]) -> Bool {
+  outputs.size == offers.size and every cheap in 0..offers.size {
+    every dear in 0..offers.size {
+      if offers[cheap].price < offers[dear].price and outputs[dear] > offers[dear].low {
+        outputs[cheap] == offers[cheap].high
+      }
+    }
+  }
+}
+
+// Of two offers at the same price, the earlier is raised first.
+pub fn share_load(offers: [Offer], demand: Kw) -> Dispatch {
+  claim result.outputs.sum() + result.shortfall - result.surplus == demand
+  claim is_within_ranges(offers, result.outputs)
+  claim is_cheapest_first(offers, result.outputs)
+
+  // The campus never goes short while a source has more to give, and no power is wasted that a
+  // source could have held back.
+  claim result.shortfall >= 0 and result.surplus >= 0
+  claim result.shortfall == 0 or result.surplus == 0
+  claim if result.shortfall > 0 {
+    every i in 0..offers.size { result.outputs[i] == offers[i].high }
+  }
+
+  claim if result.surplus > 0 {
+    every i in 0..offers.size { result.outputs[i] == offers[i].low }
+  }
+
+  var outputs: List<Int> = offers.map(offer => Int(offer.low))
+  least = outputs.sum()
+  if least > demand {
+    return Dispatch { outputs, shortfall: 0, surplus: least - demand }
+  }
+
+  var unmet = demand - least
+  order = merit_order(offers)
+  for rank, source in order {
+    invariant is_within_ranges(offers, outputs)
+    invariant is_cheapest_first(offers, outputs)
+    invariant unmet == 0 or every i in order[..rank] { outputs[i] == offers[i].high }
+
+    raise = min(unmet, offers[source].high - outputs[source])
+    outputs[source] += raise
+    unmet -= raise
+  }
+
+  Dispatch { outputs, shortfall: unmet, surplus: 0 }
+}
+
+// Returns the positions of the offers, from the cheapest to the dearest.
+fn merit_order(offers: [Offer]) -> List<Int> {
+  claim every i in result { 0 <= i < offers.size }
+  claim every i in 0..offers.size { result.has(i) }
+  claim every later in 0..result.size {
+    every earlier in 0..later { offers[result[earlier]].price <= offers[result[later]].price }
+  }
+
+  List.filled_by(offers.size, i => i).sorted_by(i => offers[i].price)
+}
