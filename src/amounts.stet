@@ -14,3 +14,9 @@ pub type Money = Decimal(2)
 // Money for each kilowatt-hour. The grid's price is sometimes below zero.
 pub type PerKwh = Decimal(4)
 pub type Price = PerKwh where -9999.9999 <= it <= 9999.9999
+pub type RunningCost = PerKwh where 0 <= it <= 9999.9999
+pub type StartCost = Money where 0 <= it <= 999_999_999.99
+
+// A length of time in whole hours.
+pub const max_hours = 99_999
+pub type Hours = Int where 0 <= it <= max_hours

@@ -1,0 +1,90 @@
+// A generator, the hours that it's planned to run, and its minimum running and resting times.
+import ./amounts { Hour, Hours, Kw, RunningCost, StartCost, hours_in_day, max_hours }
+
+// The state that a generator is in at midnight, and how many whole hours it has been in it.
+pub data Carried { is_on: Bool, hours: Hours }
+
+pub data Generator {
+  name: Text,
+  min_kw: Kw,
+  max_kw: Kw,
+  running_cost: RunningCost,
+  start_cost: StartCost,
+  min_hours_on: Hours,
+  min_hours_off: Hours,
+  carried: Carried,
+  is_on: [Bool; hours_in_day],
+} where min_kw <= max_kw, "has a minimum output above its maximum"
+
+// The top of an hour, or the midnight that ends the day.
+type Boundary = Int where 0 <= it <= hours_in_day
+
+// Whether the generator is known to be in this state in an hour, which is below 0 for yesterday.
+pub spec fn is_in_state(generator: Generator, hour: Int, is_on: Bool) -> Bool {
+  if hour < 0 {
+    generator.carried.is_on == is_on and -hour <= generator.carried.hours
+  } else {
+    hour < hours_in_day and generator.is_on[hour] == is_on
+  }
+}
+
+pub spec fn stays_in_state(generator: Generator, from: Int, to: Int, is_on: Bool) -> Bool {
+  every hour in from..to { is_in_state(generator, hour, is_on) }
+}
+
+pub fn Generator.was_on_before(self, at: Boundary) -> Bool {
+  claim if at == 0 { result == @carried.is_on } else { result == @is_on[at - 1] }
+
+  if at == 0 { @carried.is_on } else { @is_on[at - 1] }
+}
+
+pub fn Generator.starts_at(self, hour: Hour) -> Bool { @is_on[hour] and not @was_on_before(hour) }
+
+pub fn Generator.stops_at(self, hour: Hour) -> Bool { @was_on_before(hour) and not @is_on[hour] }
+
+// How long it has been running or resting without a break, counting yesterday's hours.
+pub fn Generator.hours_held(self, at: Boundary) -> Int {
+  claim result >= 0 and stays_in_state(self, at - result, at, @was_on_before(at))
+  claim not is_in_state(self, at - result - 1, @was_on_before(at))
+
+  state = @was_on_before(at)
+  for hour in reverse 0..at {
+    invariant stays_in_state(self, hour, at, state)
+
+    if @is_on[hour] != state { return at - hour - 1 }
+  }
+
+  if @carried.is_on == state { at + @carried.hours } else { at }
+}
+
+// How long it has to stay in a state before it may leave it.
+pub fn Generator.min_hours(self, is_on: Bool) -> Hours {
+  if is_on { @min_hours_on } else { @min_hours_off }
+}
+
+// Whether it's started or stopped at this hour before its minimum time is up. A run or a rest that
+// reaches midnight is never too short, as it's carried into the next day.
+pub fn Generator.switches_too_soon(self, hour: Hour) -> Bool {
+  claim if @stops_at(hour) {
+    result == not stays_in_state(self, hour - @min_hours_on, hour, true)
+  }
+
+  claim if @starts_at(hour) {
+    result == not stays_in_state(self, hour - @min_hours_off, hour, false)
+  }
+
+  claim if not @starts_at(hour) and not @stops_at(hour) { not result }
+
+  was_on = @was_on_before(hour)
+  @is_on[hour] != was_on and @hours_held(hour) < @min_hours(was_on)
+}
+
+// What this day carries into the next. The count stops at `max_hours`, which meets any minimum.
+pub fn Generator.carried_forward(self) -> Carried {
+  claim result.is_on == @is_on[hours_in_day - 1]
+  claim stays_in_state(self, hours_in_day - result.hours, hours_in_day, result.is_on)
+  claim result.hours == max_hours
+    or not is_in_state(self, hours_in_day - result.hours - 1, result.is_on)
+
+  Carried { is_on: @was_on_before(hours_in_day), hours: min(@hours_held(hours_in_day), max_hours) }
+}
