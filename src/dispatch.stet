@@ -7,8 +7,6 @@ pub data Offer { low: Kw, high: Kw, price: Price } where low <= high
 // `outputs` has an item for each offer, in the same order.
 pub data Dispatch { outputs: List<Int>, shortfall: Int, surplus: Int }
 
-pub fn Dispatch.supply(self) -> Int { @outputs.sum() }
-
 pub spec fn is_within_ranges(offers: [Offer], outputs: [Int]) -> Bool {
   outputs.size == offers.size
     and every i in 0..offers.size { offers[i].low <= outputs[i] <= offers[i].high }

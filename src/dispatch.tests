@@ -49,7 +49,7 @@ test "no other split of the demand costs less" (drawn: [(Few, Few, Price); 4], a
   if least_cost(offers, demand) is some(least) {
     var cost = 0
     for i, offer in offers { cost += offer.price.units * shared.outputs[i] }
-    expect cost == least and shared.supply() == demand
+    expect cost == least and shared.outputs.sum() == demand
   } else {
     expect shared.shortfall > 0 or shared.surplus > 0
   }

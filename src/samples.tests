@@ -1,6 +1,8 @@
 // Generators and plans for the other tests.
+import time
 import ./amounts { hours_in_day }
 import ./generator { Carried, Generator }
+import ./plan { Forecast, Plan }
 
 // Reads a day such as "..###", which runs from 02:00 to 05:00. It's off in any hours left out.
 pub fn schedule(picture: Str) -> [Bool; hours_in_day] {
@@ -20,5 +22,31 @@ pub fn engine(picture: Str, carried: Carried = Carried { is_on: false, hours: 10
     min_hours_off: 2,
     carried,
     is_on: schedule(picture),
+  }
+}
+
+pub fn diesel(picture: Str) -> Generator {
+  Generator {
+    name: "Diesel",
+    min_kw: 100,
+    max_kw: 600,
+    running_cost: 0.3,
+    start_cost: 20,
+    min_hours_on: 1,
+    min_hours_off: 1,
+    carried: Carried { is_on: false, hours: 100 },
+    is_on: schedule(picture),
+  }
+}
+
+pub const friday = time.Date { year: 2027, month: 1, day: 8 }
+
+// Every hour is the same, and the grid alone can meet it.
+pub fn campus(generators: [Generator]) -> Plan {
+  Plan {
+    date: friday,
+    grid_limit_kw: 1000,
+    forecast: [Forecast { demand_kw: 1000, solar_kw: 100, price: 0.2 }; hours_in_day],
+    generators,
   }
 }
