@@ -1,11 +1,18 @@
 // A generator, the hours that it's planned to run, and its minimum running and resting times.
 import ./amounts { Hour, Hours, Kw, RunningCost, StartCost, hours_in_day, max_hours }
 
+pub type Name = Text where is_name(it), "must be one line that isn't blank"
+
+fn is_name(text: Str) -> Bool {
+  not text.chars.all(char => char.is_space())
+    and not text.chars.any(char => char.is_unsafe_to_print())
+}
+
 // The state that a generator is in at midnight, and how many whole hours it has been in it.
 pub data Carried { is_on: Bool, hours: Hours }
 
 pub data Generator {
-  name: Text,
+  name: Name,
   min_kw: Kw,
   max_kw: Kw,
   running_cost: RunningCost,

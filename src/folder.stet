@@ -1,0 +1,41 @@
+// The folder that holds a plan for each day, in a file that's named for its date.
+import io
+import json
+import time
+import ./plan { Plan }
+
+pub data BadPlan { date: time.Date, reason: Text }
+
+pub BadPlan is Shown {
+  fn text(self) -> Text { "{plan_name(@date)} isn't a valid plan: {@reason}" }
+}
+
+fn plan_name(date: time.Date) -> Text { "{date}.json" }
+
+// Returns none if that day has no plan yet.
+pub fn load_plan(folder: Path, date: time.Date) -> Plan? {
+  saved = io.read("{folder}/{plan_name(date)}") catch io.Error { reason: :missing, .. } {
+    return none
+  }
+
+  plan = json.decode_saved<Plan>(saved) catch e {
+    fail BadPlan { date, reason: if e.path.is_empty() { e.reason } else { "{e.path} {e.reason}" } }
+  }
+
+  // A copy of another day's file would be saved over that day's.
+  if plan.date != date { fail BadPlan { date, reason: "it's dated {plan.date}" } }
+  if plan.repeated_name() is some(name) {
+    fail BadPlan { date, reason: "two generators are called {name}" }
+  }
+
+  plan
+}
+
+pub fn load_latest_before(folder: Path, date: time.Date) -> Plan? {
+  dates = io.list_names(folder).filter_map(name => time.Date.parse(try name.strip_suffix(".json")))
+  load_plan(folder, try dates.filter(each => each < date).max())
+}
+
+pub fn save_plan(folder: Path, plan: Plan) {
+  io.save("{folder}/{plan_name(plan.date)}", json.pretty(json.encode(plan)) + "\n")
+}

@@ -1,0 +1,40 @@
+import system { FakeDisk }
+import ./samples { campus, diesel, engine, friday }
+
+with Fs, Disk, FileInfo, FileControl = FakeDisk.new()
+
+test "a plan reads back as it was saved" (drawn: Plan) {
+  run_as_written()
+  var plan = drawn
+  for i, edit generator in plan.generators { generator.name = "{generator.name} {i}" }
+  expect load_plan(".", plan.date) is none
+  save_plan(".", plan)
+  expect load_plan(".", plan.date) == plan
+}
+
+test "the latest earlier plan is found among other files" {
+  io.make_folders("plans")
+  io.save("plans/notes.json", "")
+  for day in [2, 5, 8, 9] { save_plan("plans", Plan(time.Date { ..friday, day })) }
+  expect load_latest_before("plans", friday)?.date == time.Date { ..friday, day: 5 }
+  expect load_latest_before("plans", time.Date { ..friday, day: 2 }) is none
+}
+
+test "a file that was edited into nonsense is refused, with the reason" {
+  (good, bad, reason) = each(
+    (`"min_kw": 200`, `"min_kw": 801`, "has a minimum output above its maximum"),
+    (`"hours": 10`, `"hours": -10`, "carried.hours"),
+    ("Diesel", "engine", "two generators are called engine"),
+    ("Diesel", `a\nb`, "must be one line that isn't blank"),
+    ("2027-01-08", "2027-01-07", "it's dated 2027-01-07"),
+    (`"date"`, `"colour": 1, "date"`, "colour"),
+  )
+  save_plan(".", campus([engine("###"), diesel("")]))
+  io.save("2027-01-08.json", io.read_text("2027-01-08.json").replace(good, bad))
+  _ = load_plan(".", friday) catch BadPlan(problem) {
+    expect problem.reason.contains(reason)
+    return
+  }
+
+  expect false
+}

@@ -1,0 +1,28 @@
+import ./generator { Carried }
+import ./samples { campus, diesel, engine, friday }
+
+const saturday = time.Date { ..friday, day: 9 }
+const monday = time.Date { ..friday, day: 11 }
+
+test "the next day has the same plant, as it was left, and no forecast" {
+  next = campus([engine(".".repeat(22) + "##"), diesel("####")]).continued_on(saturday)
+  expect next.date == saturday and next.grid_limit_kw == 1000
+  expect next.forecast == Plan(saturday).forecast
+  expect next.generators == [
+    engine("#".repeat(hours_in_day), Carried { is_on: true, hours: 2 }),
+    Generator { ..diesel(""), carried: Carried { is_on: false, hours: 20 } },
+  ]
+}
+
+test "days that had no plan add to the hours carried over" {
+  plan = campus([diesel("####")])
+  expect plan.continued_on(monday).generators[0].carried.hours == 68
+  expect plan.continued_on(time.Date { ..friday, year: 9999 }).generators[0].carried.hours
+    == max_hours
+}
+
+test "a name is repeated even in other capitals" {
+  expect campus([engine(""), diesel("")]).repeated_name() is none
+  expect campus([engine(""), Generator { ..diesel(""), name: "ENGINE" }]).repeated_name()
+    == "ENGINE"
+}
