@@ -4,7 +4,12 @@ import ./draft { Draft }
 import ./plan { Plan }
 
 // `row` is the position of the selected generator, or 0 if there are none.
-pub data App { draft: Draft, row: Size = 0, hour: Hour = 0 }
+pub data App {
+  draft: Draft,
+  row: Size = 0,
+  hour: Hour = 0,
+  notice: Text = "",  // shown until the next key
+}
 
 pub fn App.new(take plan: Plan) -> App { App { draft: Draft(plan) } }
 
@@ -12,4 +17,33 @@ pub fn App.new(take plan: Plan) -> App { App { draft: Draft(plan) } }
 pub fn App.move_cursor(edit self, rows: Int = 0, hours: Int = 0) {
   @row = max(min(@row + rows, @draft.plan.generators.size - 1), 0)
   @hour = (@hour + hours).clamp(0, hours_in_day - 1)
+}
+
+pub fn App.has_generators(self) -> Bool { not @draft.plan.generators.is_empty() }
+
+// A toggle that breaks a minimum time is allowed, since a run is built up an hour at a time.
+pub fn App.toggle(edit self) {
+  if not @has_generators() { return }
+  @set_state(not @draft.plan.generators[@row].is_on[@hour])
+}
+
+// Moves to the hour before or after, and gives it the state of the one that the cursor left.
+pub fn App.extend(edit self, hours: Int) {
+  if not @has_generators() { return }
+  is_on = @draft.plan.generators[@row].is_on[@hour]
+  @move_cursor(hours: hours)
+  @set_state(is_on)
+}
+
+fn App.set_state(edit self, is_on: Bool) {
+  (row, hour) = (@row, @hour)
+  @draft.change(plan => plan.generators[row].is_on[hour] = is_on)
+}
+
+pub fn App.undo(edit self) {
+  @notice = if @draft.undo() { "Undone." } else { "There's nothing to undo." }
+}
+
+pub fn App.redo(edit self) {
+  @notice = if @draft.redo() { "Redone." } else { "There's nothing to redo." }
 }

@@ -1,11 +1,46 @@
-// The plan that's being edited, together with its results.
+// The plan that's being edited, with its results and its history.
 import ./plan { Plan }
 import ./sheet { Sheet }
 
 // The sheet is worked out at each change, since the screen is drawn several times for each key.
-pub type Draft { pub readonly plan: Plan, pub readonly sheet: Sheet }
+pub type Draft {
+  pub readonly plan: Plan,
+  pub readonly sheet: Sheet,
+  past: List<Frozen<Plan>> = [],
+  undone: List<Frozen<Plan>> = [],
+}
+  claim @sheet == Sheet(@plan)
 
 pub fn Draft.new(take plan: Plan) -> Draft {
   sheet = Sheet(plan)
   Draft { plan, sheet }
+}
+
+// Makes one step that can be undone, unless it leaves the plan as it was.
+pub fn Draft.change(edit self, apply: fn(edit Plan)) {
+  var next = @plan
+  apply(edit next)
+  if next == @plan { return }
+  @past.push(@replace_plan(next))
+  @undone.clear()
+}
+
+// Returns false if there's nothing to undo.
+pub fn Draft.undo(edit self) -> Bool {
+  earlier = @past.pop() else return false
+  @undone.push(@replace_plan(earlier))
+  true
+}
+
+// Returns false if there's nothing to redo.
+pub fn Draft.redo(edit self) -> Bool {
+  later = @undone.pop() else return false
+  @past.push(@replace_plan(later))
+  true
+}
+
+// Returns the plan that was there before.
+fn Draft.replace_plan(edit self, take plan: Plan) -> Frozen<Plan> {
+  @sheet = Sheet(plan)
+  Frozen.of(replace(edit @plan, plan))
 }

@@ -1,6 +1,6 @@
 // What the screen shows, and what each key does.
 import extra/term_ui as ui
-import extra/tui { Key, Style }
+import extra/tui { Key, Mods, Style }
 import ./amounts { hours_in_day }
 import ./app { App }
 import ./chart { chart_height, draw_chart }
@@ -12,7 +12,17 @@ pub fn show(edit app: App) {
   ui.separator()
   ui.canvas(height: :at_most(chart_height(app)), (edit frame) => draw_chart(edit frame, app))
   ui.spacer()
+  status_line(app)
+
+  ui.intercept_keys(_ => {
+    app.notice.clear()
+    false
+  })
+
   cursor_keys(edit app)
+  schedule_keys(edit app)
+  if is_typed('u') { app.undo() }
+  if is_typed('U') { app.redo() }
   if is_typed('q') { ui.quit() }
 }
 
@@ -24,10 +34,15 @@ fn title_bar(app: App) {
   })
 }
 
+fn status_line(app: App) {
+  if not app.notice.is_empty() { ui.text(app.notice, style: Style { color: :yellow }) }
+  ui.label("Space on/off  H/L extend  u undo  q quit", style: Style { dim: true })
+}
+
 fn is_typed(letter: Char) -> Bool { ui.is_pressed(:char(letter)) }
 
-fn is_either(key: Key, letter: Char) -> Bool {
-  is_key = ui.is_pressed(key)
+fn is_either(key: Key, letter: Char, mods: Mods = :plain) -> Bool {
+  is_key = ui.is_pressed(key, mods)
   is_typed(letter) or is_key
 }
 
@@ -38,4 +53,10 @@ fn cursor_keys(edit app: App) {
   if is_either(:down, 'j') { app.move_cursor(rows: 1) }
   if ui.is_pressed(:home) { app.hour = 0 }
   if ui.is_pressed(:end) { app.hour = hours_in_day - 1 }
+}
+
+fn schedule_keys(edit app: App) {
+  if is_typed(' ') { app.toggle() }
+  if is_either(:left, 'H', mods: :shift) { app.extend(-1) }
+  if is_either(:right, 'L', mods: :shift) { app.extend(1) }
 }

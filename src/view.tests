@@ -1,10 +1,12 @@
 // A Session runs the view with no terminal.
 import ./generator { Carried, Generator }
 import ./plan { Forecast, Plan }
-import ./samples { campus, diesel, engine }
+import ./samples { campus, diesel, engine, schedule }
+import ./sheet { Sheet }
 
 const down = "\x1b[B"
 const right = "\x1b[C"
+const shift_right = "\x1b[1;2C"
 const end = "\x1b[F"
 
 type Desk { app: App, session: ui.Session }
@@ -60,4 +62,44 @@ test "the generators scroll with the cursor" {
 test "any plan can be drawn on a screen of any size" (plan: Plan, columns: u8, rows: u8) {
   var desk = Desk(plan, (Int(columns), Int(rows)))
   _ = desk.press("")
+}
+
+test "Space toggles an hour, and the cost follows" {
+  var desk = Desk(campus([diesel(""), engine("")]))
+  expect desk.press("").contains("Cost 4,320.00")
+  expect desk.press("jl ").contains("Cost 4,290.00")
+  expect desk.app.draft.plan == campus([diesel(""), engine(".#")])
+  expect desk.press(" ").contains("Cost 4,320.00")
+}
+
+test "Shift and an arrow extend a run or a rest" {
+  var desk = Desk(campus([engine("")]))
+  _ = desk.press("l L{shift_right}LL")
+  expect desk.app.draft.plan.generators[0].is_on == schedule(".#####")
+  _ = desk.press("lHH")
+  expect desk.app.draft.plan.generators[0].is_on == schedule(".###")
+}
+
+test "changes are undone and redone one at a time" {
+  var desk = Desk(campus([engine("")]))
+  _ = desk.press(" HLLuuU")
+  expect desk.app.draft.plan == campus([engine("##")])
+  expect desk.press("uuu").contains("There's nothing to undo.")
+  expect not desk.press(" ").contains("nothing to undo")
+  expect desk.press("U").contains("There's nothing to redo.")
+}
+
+test "no keys move the cursor off the plan, or leave the sheet out of date" (
+  is_empty: Bool,
+  choices: List<u8>,
+) {
+  var desk = Desk(if is_empty { campus([]) } else { busy_day() })
+  _ = desk.press("")
+  for choice in choices {
+    events = desk.session.active_events().filter(event => event != :key(:char('q'), :plain))
+    desk.session.send_event(events[choice % events.size])
+    _ = desk.press("")
+    expect desk.app.row < max(desk.app.draft.plan.generators.size, 1)
+    expect desk.app.draft.sheet == Sheet(desk.app.draft.plan)
+  }
 }
