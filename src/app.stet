@@ -6,12 +6,17 @@ import ./plan { Plan }
 // `row` is the position of the selected generator, or 0 if there are none.
 pub data App {
   draft: Draft,
+  saved: Plan,  // as it was opened, or last saved
+  save_problem: Text? = none,
   row: Size = 0,
   hour: Hour = 0,
   notice: Text = "",  // shown until the next key
 }
 
-pub fn App.new(take plan: Plan) -> App { App { draft: Draft(plan) } }
+pub fn App.new(take plan: Plan) -> App { App { draft: Draft(plan), saved: plan } }
+
+// After a save has failed, the file may hold either version, so even an undo doesn't settle it.
+pub fn App.needs_saving(self) -> Bool { @save_problem is not none or @draft.plan != @saved }
 
 // The cursor stops at the edges.
 pub fn App.move_cursor(edit self, rows: Int = 0, hours: Int = 0) {

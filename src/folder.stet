@@ -10,6 +10,19 @@ pub BadPlan is Shown {
   fn text(self) -> Text { "{plan_name(@date)} isn't a valid plan: {@reason}" }
 }
 
+pub data InUse {}
+
+pub InUse is Shown {
+  fn text(self) -> Text { "another dayplan has that folder open" }
+}
+
+// Creates the folder if it's new, and keeps other copies of the program out, since each would save
+// over the other's changes.
+pub fn lock_folder(folder: Path) -> io.Lock {
+  io.make_folders(folder)
+  io.lock("{folder}/", 0s) catch io.Error { reason: :busy, .. } { fail InUse {} }
+}
+
 fn plan_name(date: time.Date) -> Text { "{date}.json" }
 
 // Returns none if that day has no plan yet.
@@ -36,6 +49,8 @@ pub fn load_latest_before(folder: Path, date: time.Date) -> Plan? {
   load_plan(folder, try dates.filter(each => each < date).max())
 }
 
+pub fn plan_text(plan: Plan) -> Text { json.pretty(json.encode(plan)) + "\n" }
+
 pub fn save_plan(folder: Path, plan: Plan) {
-  io.save("{folder}/{plan_name(plan.date)}", json.pretty(json.encode(plan)) + "\n")
+  io.save("{folder}/{plan_name(plan.date)}", plan_text(plan))
 }

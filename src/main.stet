@@ -10,8 +10,9 @@ import time
 import zone
 import extra/term_ui as ui
 import ./app { App }
-import ./folder { load_plan }
+import ./folder { load_plan, lock_folder, plan_text }
 import ./plan { Plan }
+import ./saving { autosave, save_changes }
 import ./view
 
 // Plans which generators to run in each hour of a day. FOLDER keeps the plans.
@@ -30,10 +31,11 @@ const time_to_stop = 5s
 const screen_options = ui.Options { uses_mouse: false, uses_alt: false }
 
 // Takes over the terminal, runs the view until it ends, and then puts the terminal back.
-fn run_on_screen(edit app: App) -> ui.Ending {
+fn run_on_screen(folder: Path, edit app: App) -> ui.Ending {
   (ending, received) = terminal.full_screen(time_to_stop, screen => with ScreenIo = screen.io() {
     ui.run(edit app, screen_options, (edit draft, edit provider) => with ui.View = edit provider {
       view.show(edit draft)
+      autosave(folder, edit draft)
     })
   })
 
@@ -56,8 +58,18 @@ fn complain(message: Str) -> u8 { io.report(1, "dayplan: {system.unquoted_line(m
 
 fn main() -> u8 {
   options = cli.read<Options>("dayplan") catch e { return cli.report(e) }
+  folder = options.folder.path()
+  _lock = lock_folder(folder) catch e { return complain("{e}") }
   var app = open_day(options) catch e { return complain("{e}") }
-  ending = run_on_screen(edit app) catch e { return complain("can't use the terminal: {e}") }
+  ending = run_on_screen(folder, edit app) catch e {
+    return complain("can't use the terminal: {e}")
+  }
+
+  save_changes(folder, edit app) catch e {
+    Console.print(plan_text(app.draft.plan))
+    return complain("can't save the plan, so it's printed above: {e}")
+  }
+
   match ending {
     :quit => 0
     :interrupted => 130  // as a shell reports Ctrl-C

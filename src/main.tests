@@ -2,7 +2,8 @@
 import json
 import extra/tui
 import server/scenarios {
-  HostProcess, becomes_true, read_file, run_command, start_command, write_file,
+  HostProcess, becomes_true, read_file, power_loss, run_command, set_disk_fault, start_command,
+  wait, write_file,
 }
 import ./samples { campus, diesel, engine }
 
@@ -71,5 +72,84 @@ test "it says so if there's no terminal" with scenarios {
   with_friday_planned(() => {
     ran = run_command(on_friday)
     expect ran.exit_code == 1 and ran.stderr.contains("can't use the terminal")
+  })
+}
+
+fn saved_friday() -> Plan {
+  json.decode<Plan>(read_file(friday_file) else panic("there's no plan for Friday"))
+}
+
+test "a tenth of a second after a change, it survives a signal or a power cut" with scenarios {
+  with_friday_planned(() => {
+    app = launch(on_friday, "Engine")
+    app.type_text("lll ")
+    wait(100ms)
+    match each(0..3) {
+      0 => app.signal(:term)
+      1 => app.signal(:kill)
+      else => power_loss()
+    }
+
+    _ = app.wait_for_exit(10s)
+    quit(launch(on_friday, "Cost 4,050.00"))
+  })
+}
+
+test "a change that's typed just before q is saved" with scenarios {
+  with_friday_planned(() => {
+    app = launch(on_friday, "Engine")
+    app.type_text("j q")
+    expect app.wait_for_exit(5s) == 0 and saved_friday() == campus([engine("###"), diesel("#")])
+  })
+}
+
+test "a failed save is shown, and tried again" with scenarios {
+  with_friday_planned(() => {
+    app = launch(on_friday, "Engine")
+    set_disk_fault(:full)
+    press(app, "j ", "Not saved")
+    set_disk_fault(:ok)
+    expect becomes_true(5s, () => not screen(app).contains("Not saved"))
+    expect saved_friday() == campus([engine("###"), diesel("#")])
+    quit(app)
+  })
+}
+
+test "a plan that can't be saved is printed at the end" with scenarios {
+  with_friday_planned(() => {
+    app = launch(on_friday, "Engine")
+    set_disk_fault(:full)
+    app.type_text("j q")
+    expect app.wait_for_exit(5s) == 1 and app.terminal_output().contains(`"name": "Diesel"`)
+    expect saved_friday() == campus([engine("###"), diesel("")])
+  })
+}
+
+test "whatever fails, the file has the old plan or the new, and success means the new"
+    with scenarios {
+  has_pause = each(false, true)  // With a pause the timer saves it, and without one, main does.
+  with_friday_planned(() => {
+    exit_code = simulate(() => {
+      app = start_command(on_friday, has_terminal: true)
+      app.type_text("j ")
+      if has_pause { wait(1s) }
+      app.type_text("q")
+      app.wait_for_exit(10m)
+    })
+
+    is_new = saved_friday() == campus([engine("###"), diesel("#")])
+    expect is_new or (exit_code != 0 and saved_friday() == campus([engine("###"), diesel("")]))
+  })
+}
+
+test "of two copies that are started together, just one gets the folder" with scenarios {
+  with_friday_planned(() => {
+    copies = [0, 1].map(_ => start_command(on_friday, has_terminal: true))
+    expect becomes_true(5s, () => copies.any(app => app.exit_code() == 1))
+    (winner, loser) = if copies[0].exit_code() is none { (0, 1) } else { (1, 0) }
+    expect copies[loser].stderr().contains("another dayplan has that folder open")
+    press(copies[winner], "", "Engine")
+    quit(copies[winner])
+    quit(launch(on_friday, "Engine"))
   })
 }

@@ -35,6 +35,10 @@ fn title_bar(app: App) {
 }
 
 fn status_line(app: App) {
+  if app.save_problem is some(problem) {
+    ui.text("Not saved: {problem}", style: Style { color: :red, bold: true })
+  }
+
   if not app.notice.is_empty() { ui.text(app.notice, style: Style { color: :yellow }) }
   ui.label("Space on/off  H/L extend  u undo  q quit", style: Style { dim: true })
 }
