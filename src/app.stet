@@ -24,6 +24,18 @@ pub fn App.move_cursor(edit self, rows: Int = 0, hours: Int = 0) {
   @hour = (@hour + hours).clamp(0, hours_in_day - 1)
 }
 
+// Goes to the next hour that has a problem, and round to the morning after the last.
+pub fn App.go_to_next_problem(edit self) {
+  problems = @draft.sheet.problems(@draft.plan)
+  next = problems.first_where(problem => problem.hour > @hour) else problems.first() else {
+    @notice = "There are no problems."
+    return
+  }
+
+  @hour = next.hour
+  if next.fault is :too_soon(generator) { @row = generator }
+}
+
 pub fn App.has_generators(self) -> Bool { not @draft.plan.generators.is_empty() }
 
 // A toggle that breaks a minimum time is allowed, since a run is built up an hour at a time.

@@ -3,15 +3,14 @@ import extra/term_ui as ui
 import extra/tui { Key, Mods, Style }
 import ./amounts { hours_in_day }
 import ./app { App }
-import ./chart { chart_height, draw_chart }
+import ./plan_view { show_plan }
 import ./wording
 
 // This runs again after every key or timer, so the state changes only inside a handler.
 pub fn show(edit app: App) {
   title_bar(app)
   ui.separator()
-  ui.canvas(height: :at_most(chart_height(app)), (edit frame) => draw_chart(edit frame, app))
-  ui.spacer()
+  show_plan(app)
   status_line(app)
 
   ui.intercept_keys(_ => {
@@ -40,7 +39,7 @@ fn status_line(app: App) {
   }
 
   if not app.notice.is_empty() { ui.text(app.notice, style: Style { color: :yellow }) }
-  ui.label("Space on/off  H/L extend  u undo  q quit", style: Style { dim: true })
+  ui.label("Space on/off  H/L extend  n next problem  u undo  q quit", style: Style { dim: true })
 }
 
 fn is_typed(letter: Char) -> Bool { ui.is_pressed(:char(letter)) }
@@ -55,6 +54,7 @@ fn cursor_keys(edit app: App) {
   if is_either(:right, 'l') { app.move_cursor(hours: 1) }
   if is_either(:up, 'k') { app.move_cursor(rows: -1) }
   if is_either(:down, 'j') { app.move_cursor(rows: 1) }
+  if is_typed('n') { app.go_to_next_problem() }
   if ui.is_pressed(:home) { app.hour = 0 }
   if ui.is_pressed(:end) { app.hour = hours_in_day - 1 }
 }

@@ -103,3 +103,31 @@ test "no keys move the cursor off the plan, or leave the sheet out of date" (
     expect desk.app.draft.sheet == Sheet(desk.app.draft.plan)
   }
 }
+
+test "the selected hour is reconciled, and the problems are listed from there" {
+  var desk = Desk(busy_day())
+  lines = desk.press("lll").lines()
+  expect lines[13..16].join("\n") == """
+    03:00  Supply 2,400 + shortfall 100 - surplus 0 = demand 2,500 kW
+           Spare -100 kW, largest source 1,000 kW, cost 760.00
+           Losing the grid would leave 1,100 kW unmet.
+    """
+  expect lines[17..22].join("\n") == """
+    Problems: 21 h not covered, 1 h in surplus, 1 h short, 1 too soon
+    03:00  Supply is 100 kW short of demand.
+    03:00  Losing the grid would leave 1,100 kW unmet.
+    04:00  Losing the grid would leave 100 kW unmet.
+    05:00  Diesel starts after resting 1 h of the 2 h it needs.
+    """
+}
+
+test "n goes from one problem to the next, and to the generator that's at fault" {
+  all_day = "#".repeat(hours_in_day)
+  var desk = Desk(campus([diesel(all_day), engine(all_day), engine("..#......#")]))
+  expect desk.press("n").contains("at 03:00") and desk.app.row == 2
+  expect desk.press("n").contains("at 10:00") and desk.press("n").contains("at 03:00")
+
+  desk = Desk(campus([diesel(all_day), engine(all_day)]))
+  expect desk.press("").contains("No problems.")
+  expect desk.press("n").contains("There are no problems.")
+}
