@@ -1,6 +1,7 @@
 // The state of the interface, and what the user can do to it. It knows nothing about the screen.
 import ./amounts { Hour, hours_in_day }
 import ./draft { Draft }
+import ./form { Form, Refusal, Subject }
 import ./plan { Plan }
 
 // `row` is the position of the selected generator, or 0 if there are none.
@@ -10,6 +11,7 @@ pub data App {
   save_problem: Text? = none,
   row: Size = 0,
   hour: Hour = 0,
+  form: Form? = none,
   notice: Text = "",  // shown until the next key
 }
 
@@ -57,10 +59,40 @@ fn App.set_state(edit self, is_on: Bool) {
   @draft.change(plan => plan.generators[row].is_on[hour] = is_on)
 }
 
+pub fn App.open_form(edit self, subject: Subject) { @form = Form(subject, @draft.plan) }
+
+pub fn App.edit_generator(edit self) {
+  if @has_generators() { @open_form(:generator(@row)) }
+}
+
+// The form stays open if it's refused.
+pub fn App.submit_form(edit self) {
+  var form = @form.take() else return
+  @draft.change(plan => form.apply(edit plan)) catch Refusal(refusal) {
+    form.refusal = refusal
+    @form = form
+    return
+  }
+
+  if form.subject is :new_generator { @row = @draft.plan.generators.size - 1 }
+}
+
+pub fn App.remove_generator(edit self) {
+  if not @has_generators() { return }
+  row = @row
+  @notice = "Removed {@draft.plan.generators[row].name}. Press u to undo."
+  @draft.change(plan => _ = plan.generators.remove(row))
+  @keep_cursor_on_plan()
+}
+
+fn App.keep_cursor_on_plan(edit self) { @move_cursor(rows: 0) }
+
 pub fn App.undo(edit self) {
   @notice = if @draft.undo() { "Undone." } else { "There's nothing to undo." }
+  @keep_cursor_on_plan()
 }
 
 pub fn App.redo(edit self) {
   @notice = if @draft.redo() { "Redone." } else { "There's nothing to redo." }
+  @keep_cursor_on_plan()
 }

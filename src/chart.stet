@@ -106,7 +106,7 @@ fn Pen.draw_prices(edit self, edit frame: Frame, app: App) {
 fn Pen.draw_generators(edit self, edit frame: Frame, app: App) {
   count = app.draft.plan.generators.size
   if count == 0 {
-    frame.put(0, @row, "There are no generators yet.", muted)
+    frame.put(0, @row, "There are no generators yet. Press a to add one.", muted)
     @row += 1
     return
   }

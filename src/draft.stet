@@ -16,8 +16,9 @@ pub fn Draft.new(take plan: Plan) -> Draft {
   Draft { plan, sheet }
 }
 
-// Makes one step that can be undone, unless it leaves the plan as it was.
-pub fn Draft.change(edit self, apply: fn(edit Plan)) {
+// Makes one step that can be undone, unless it leaves the plan as it was. If `apply` fails,
+// nothing changes.
+pub fn Draft.change<E>(edit self, apply: fn(edit Plan) fails E) {
   var next = @plan
   apply(edit next)
   if next == @plan { return }

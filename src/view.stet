@@ -3,6 +3,7 @@ import extra/term_ui as ui
 import extra/tui { Key, Mods, Style }
 import ./amounts { hours_in_day }
 import ./app { App }
+import ./form_view { show_form }
 import ./plan_view { show_plan }
 import ./wording
 
@@ -20,9 +21,11 @@ pub fn show(edit app: App) {
 
   cursor_keys(edit app)
   schedule_keys(edit app)
+  entry_keys(edit app)
   if is_typed('u') { app.undo() }
   if is_typed('U') { app.redo() }
   if is_typed('q') { ui.quit() }
+  show_form(edit app)
 }
 
 fn title_bar(app: App) {
@@ -39,7 +42,10 @@ fn status_line(app: App) {
   }
 
   if not app.notice.is_empty() { ui.text(app.notice, style: Style { color: :yellow }) }
-  ui.label("Space on/off  H/L extend  n next problem  u undo  q quit", style: Style { dim: true })
+  ui.label(
+    "Space on/off  H/L extend  a add  e edit  f forecast  g grid  u undo  q quit",
+    style: Style { dim: true },
+  )
 }
 
 fn is_typed(letter: Char) -> Bool { ui.is_pressed(:char(letter)) }
@@ -63,4 +69,12 @@ fn schedule_keys(edit app: App) {
   if is_typed(' ') { app.toggle() }
   if is_either(:left, 'H', mods: :shift) { app.extend(-1) }
   if is_either(:right, 'L', mods: :shift) { app.extend(1) }
+}
+
+fn entry_keys(edit app: App) {
+  if is_typed('a') { app.open_form(:new_generator) }
+  if is_typed('e') { app.edit_generator() }
+  if is_typed('d') { app.remove_generator() }
+  if is_typed('f') { app.open_form(:forecast(app.hour)) }
+  if is_typed('g') { app.open_form(:grid) }
 }
