@@ -4,11 +4,14 @@ import ./draft { Draft }
 import ./form { Form, Refusal, Subject }
 import ./plan { Plan }
 
+pub type Tab = plan | hours | generators
+
 // `row` is the position of the selected generator, or 0 if there are none.
 pub data App {
   draft: Draft,
   saved: Plan,  // as it was opened, or last saved
   save_problem: Text? = none,
+  tab: Tab = :plan,
   row: Size = 0,
   hour: Hour = 0,
   form: Form? = none,
@@ -75,6 +78,9 @@ pub fn App.submit_form(edit self) {
   }
 
   if form.subject is :new_generator { @row = @draft.plan.generators.size - 1 }
+
+  // In the table of hours, a day's forecast is typed from top to bottom.
+  if form.subject is :forecast(_) and @tab is :hours { @move_cursor(hours: 1) }
 }
 
 pub fn App.remove_generator(edit self) {

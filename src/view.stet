@@ -2,35 +2,58 @@
 import extra/term_ui as ui
 import extra/tui { Key, Mods, Style }
 import ./amounts { hours_in_day }
-import ./app { App }
+import ./app { App, Tab }
 import ./form_view { show_form }
 import ./plan_view { show_plan }
+import ./tables { show_generators, show_hours }
 import ./wording
+
+table tab_title(tab: Tab) -> Str {
+  :plan       => "Plan"
+  :hours      => "Hours"
+  :generators => "Generators"
+}
+
+table key_hints(tab: Tab) -> Str {
+  :plan       => "Space on/off  H/L extend  a add  e edit  f forecast  g grid  u undo"
+  :hours      => "Enter forecast  n next problem  g grid  u undo"
+  :generators => "a add  Enter edit  d remove  g grid  u undo"
+}
 
 // This runs again after every key or timer, so the state changes only inside a handler.
 pub fn show(edit app: App) {
   title_bar(app)
   ui.separator()
-  show_plan(app)
+  match app.tab {
+    :plan => {
+      show_plan(app)
+      plan_keys(edit app)
+    }
+    :hours => {
+      show_hours(edit app)
+      hour_keys(edit app)
+    }
+    :generators => {
+      show_generators(edit app)
+      generator_keys(edit app)
+    }
+  }
+
+  common_keys(edit app)
   status_line(app)
-
-  ui.intercept_keys(_ => {
-    app.notice.clear()
-    false
-  })
-
-  cursor_keys(edit app)
-  schedule_keys(edit app)
-  entry_keys(edit app)
-  if is_typed('u') { app.undo() }
-  if is_typed('U') { app.redo() }
-  if is_typed('q') { ui.quit() }
   show_form(edit app)
 }
 
 fn title_bar(app: App) {
-  ui.row(() => {
+  ui.row(gap: 1, () => {
     ui.label(wording.day(app.draft.plan.date))
+    for tab in Tab.all {
+      ui.label("{Int(tab) + 1} {tab_title(tab)}", style: Style {
+        reverse: tab == app.tab,
+        dim: tab != app.tab,
+      })
+    }
+
     ui.spacer()
     ui.label("Cost {wording.money(app.draft.sheet.cost().total())}", style: Style { bold: true })
   })
@@ -42,10 +65,7 @@ fn status_line(app: App) {
   }
 
   if not app.notice.is_empty() { ui.text(app.notice, style: Style { color: :yellow }) }
-  ui.label(
-    "Space on/off  H/L extend  a add  e edit  f forecast  g grid  u undo  q quit",
-    style: Style { dim: true },
-  )
+  ui.label("{key_hints(app.tab)}  q quit", style: Style { dim: true })
 }
 
 fn is_typed(letter: Char) -> Bool { ui.is_pressed(:char(letter)) }
@@ -55,26 +75,47 @@ fn is_either(key: Key, letter: Char, mods: Mods = :plain) -> Bool {
   is_typed(letter) or is_key
 }
 
-fn cursor_keys(edit app: App) {
-  if is_either(:left, 'h') { app.move_cursor(hours: -1) }
-  if is_either(:right, 'l') { app.move_cursor(hours: 1) }
-  if is_either(:up, 'k') { app.move_cursor(rows: -1) }
-  if is_either(:down, 'j') { app.move_cursor(rows: 1) }
-  if is_typed('n') { app.go_to_next_problem() }
-  if ui.is_pressed(:home) { app.hour = 0 }
-  if ui.is_pressed(:end) { app.hour = hours_in_day - 1 }
+fn common_keys(edit app: App) {
+  ui.intercept_keys(_ => {
+    app.notice.clear()
+    false
+  })
+
+  for tab in Tab.all {
+    if is_typed(Char(u8('1' + Int(tab)))) { app.tab = tab }
+  }
+
+  if ui.is_pressed(:tab) { app.tab = Tab.all[(Int(app.tab) + 1) % Tab.all.size] }
+  if is_typed('a') { app.open_form(:new_generator) }
+  if is_typed('g') { app.open_form(:grid) }
+  if is_typed('u') { app.undo() }
+  if is_typed('U') { app.redo() }
+  if is_typed('q') { ui.quit() }
 }
 
-fn schedule_keys(edit app: App) {
+fn plan_keys(edit app: App) {
+  generator_keys(edit app)
+  if is_either(:left, 'h') { app.move_cursor(hours: -1) }
+  if is_either(:right, 'l') { app.move_cursor(hours: 1) }
+  if ui.is_pressed(:home) { app.hour = 0 }
+  if ui.is_pressed(:end) { app.hour = hours_in_day - 1 }
+  if is_typed('n') { app.go_to_next_problem() }
   if is_typed(' ') { app.toggle() }
   if is_either(:left, 'H', mods: :shift) { app.extend(-1) }
   if is_either(:right, 'L', mods: :shift) { app.extend(1) }
+  if is_typed('f') { app.open_form(:forecast(app.hour)) }
 }
 
-fn entry_keys(edit app: App) {
-  if is_typed('a') { app.open_form(:new_generator) }
-  if is_typed('e') { app.edit_generator() }
+fn hour_keys(edit app: App) {
+  if is_typed('k') { app.move_cursor(hours: -1) }
+  if is_typed('j') { app.move_cursor(hours: 1) }
+  if is_typed('n') { app.go_to_next_problem() }
+  if is_either(:enter, 'f') { app.open_form(:forecast(app.hour)) }
+}
+
+fn generator_keys(edit app: App) {
+  if is_either(:up, 'k') { app.move_cursor(rows: -1) }
+  if is_either(:down, 'j') { app.move_cursor(rows: 1) }
+  if is_either(:enter, 'e') { app.edit_generator() }
   if is_typed('d') { app.remove_generator() }
-  if is_typed('f') { app.open_form(:forecast(app.hour)) }
-  if is_typed('g') { app.open_form(:grid) }
 }

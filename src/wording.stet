@@ -1,9 +1,9 @@
 // How amounts and problems are put into words, on the screen and in the instructions alike.
 import time
 import zone
-import ./amounts { Hour, Money, PerKwh }
+import ./amounts { Hour, Money }
 import ./balance { Balance, Source }
-import ./generator { Generator }
+import ./generator { Carried, Generator }
 import ./plan { Plan }
 import ./sheet { Problem, Sheet }
 
@@ -15,7 +15,9 @@ pub fn kw(amount: Int) -> Text { "{amount.with_commas()} kW" }
 
 pub fn money(amount: Money) -> Text { amount.text().with_commas() }
 
-pub fn per_kwh(amount: PerKwh) -> Text { "{amount}/kWh" }
+pub fn carried(state: Carried) -> Text {
+  "{if state.is_on { "on" } else { "off" }} {state.hours} h"
+}
 
 pub fn source_name(plan: Plan, source: Source) -> Text {
   match source {

@@ -1,4 +1,3 @@
-import ./generator { Carried }
 import ./samples { engine }
 
 test "a switch that's too soon says how long was needed" {
@@ -9,5 +8,5 @@ test "a switch that's too soon says how long was needed" {
 
 test "amounts have their units and their commas" {
   expect kw(-1200) == "-1,200 kW" and money(-1234.5) == "-1,234.50"
-  expect per_kwh(0.12) == "0.1200/kWh"
+  expect carried(Carried { is_on: true, hours: 5 }) == "on 5 h"
 }
