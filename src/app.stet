@@ -2,15 +2,19 @@
 import ./amounts { Hour, hours_in_day }
 import ./draft { Draft }
 import ./form { Form, Refusal, Subject }
+import ./instructions { write_instructions }
 import ./plan { Plan }
+import ./switching { TooSoon }
+import ./wording
 
-pub type Tab = plan | hours | generators
+pub type Tab = plan | hours | generators | instructions
 
 // `row` is the position of the selected generator, or 0 if there are none.
 pub data App {
   draft: Draft,
   saved: Plan,  // as it was opened, or last saved
   save_problem: Text? = none,
+  exported: Text? = none,  // what the file of instructions holds
   tab: Tab = :plan,
   row: Size = 0,
   hour: Hour = 0,
@@ -22,6 +26,23 @@ pub fn App.new(take plan: Plan) -> App { App { draft: Draft(plan), saved: plan }
 
 // After a save has failed, the file may hold either version, so even an undo doesn't settle it.
 pub fn App.needs_saving(self) -> Bool { @save_problem is not none or @draft.plan != @saved }
+
+pub fn App.instructions(self) -> Text { write_instructions(@draft.plan, @draft.sheet) }
+
+pub fn App.has_stale_export(self) -> Bool {
+  exported = @exported else return false
+  current = @instructions() catch TooSoon(_) { return true }
+  exported != current
+}
+
+pub fn App.explain(self, breach: TooSoon) -> Text {
+  generator = @draft.plan.generators[breach.generator]
+  "At {wording.clock(breach.hour)}, {wording.too_soon(generator, breach.hour)}"
+}
+
+pub fn App.go_to_breach(edit self, breach: TooSoon) {
+  (@tab, @row, @hour) = (:plan, breach.generator, breach.hour)
+}
 
 // The cursor stops at the edges.
 pub fn App.move_cursor(edit self, rows: Int = 0, hours: Int = 0) {

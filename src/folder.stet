@@ -23,6 +23,8 @@ pub fn lock_folder(folder: Path) -> io.Lock {
   io.lock("{folder}/", 0s) catch io.Error { reason: :busy, .. } { fail InUse {} }
 }
 
+pub fn instructions_name(date: time.Date) -> Text { "{date}-instructions.txt" }
+
 fn plan_name(date: time.Date) -> Text { "{date}.json" }
 
 // Returns none if that day has no plan yet.
@@ -53,4 +55,17 @@ pub fn plan_text(plan: Plan) -> Text { json.pretty(json.encode(plan)) + "\n" }
 
 pub fn save_plan(folder: Path, plan: Plan) {
   io.save("{folder}/{plan_name(plan.date)}", plan_text(plan))
+}
+
+// Returns none if that day's haven't been exported.
+pub fn load_instructions(folder: Path, date: time.Date) -> Text? {
+  page = io.read("{folder}/{instructions_name(date)}") catch io.Error { reason: :missing, .. } {
+    return none
+  }
+
+  page.utf8_lossy()
+}
+
+pub fn save_instructions(folder: Path, date: time.Date, page: Str) {
+  io.save("{folder}/{instructions_name(date)}", page)
 }

@@ -10,9 +10,9 @@ import time
 import zone
 import extra/term_ui as ui
 import ./app { App }
-import ./folder { load_plan, lock_folder, plan_text }
+import ./folder { load_instructions, load_plan, lock_folder, plan_text }
 import ./plan { Plan }
-import ./saving { autosave, save_changes }
+import ./saving { autosave, export, save_changes }
 import ./view
 
 // Plans which generators to run in each hour of a day. FOLDER keeps the plans.
@@ -34,7 +34,7 @@ const screen_options = ui.Options { uses_mouse: false, uses_alt: false }
 fn run_on_screen(folder: Path, edit app: App) -> ui.Ending {
   (ending, received) = terminal.full_screen(time_to_stop, screen => with ScreenIo = screen.io() {
     ui.run(edit app, screen_options, (edit draft, edit provider) => with ui.View = edit provider {
-      view.show(edit draft)
+      if view.show(edit draft) { export(folder, edit draft) }
       autosave(folder, edit draft)
     })
   })
@@ -51,7 +51,10 @@ fn tomorrow() -> time.Date {
 
 fn open_day(options: Options) -> App {
   date = options.date else tomorrow()
-  App(load_plan(options.folder.path(), date) else Plan(date))
+  folder = options.folder.path()
+  var app = App(load_plan(folder, date) else Plan(date))
+  app.exported = load_instructions(folder, date)
+  app
 }
 
 fn complain(message: Str) -> u8 { io.report(1, "dayplan: {system.unquoted_line(message)}") }
@@ -68,6 +71,10 @@ fn main() -> u8 {
   save_changes(folder, edit app) catch e {
     Console.print(plan_text(app.draft.plan))
     return complain("can't save the plan, so it's printed above: {e}")
+  }
+
+  if app.has_stale_export() {
+    Log.line("dayplan: the exported instructions are out of date")
   }
 
   match ending {

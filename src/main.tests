@@ -9,6 +9,7 @@ import ./samples { campus, diesel, engine }
 
 const on_friday = "plans --date 2027-01-08"
 const friday_file = "plans/2027-01-08.json"
+const friday_page = "plans/2027-01-08-instructions.txt"
 
 // Runs the story with a plan already saved for Friday.
 fn with_friday_planned(story: fn()) {
@@ -151,5 +152,47 @@ test "of two copies that are started together, just one gets the folder" with sc
     press(copies[winner], "", "Engine")
     quit(copies[winner])
     quit(launch(on_friday, "Engine"))
+  })
+}
+
+test "x exports the instructions, and a later change is known to outdate them" with scenarios {
+  with_friday_planned(() => {
+    first = launch(on_friday, "Engine")
+    press(first, "x", "Exported to 2027-01-08-instructions.txt, with 24 warnings.")
+    expect read_file(friday_page) is some(page)
+      and page.contains("00:00  START  Engine  load to 800 kW\n03:00  STOP   Engine\n")
+    expect not screen(first).contains("out of date")
+    press(first, "lll ", "The exported instructions are out of date.")
+    quit(first)
+    expect first.stderr().contains("out of date")
+
+    second = launch(on_friday, "out of date")
+    second.type_text("x")
+    quit(second)
+    expect read_file(friday_page) is some(newer) and newer.contains("04:00  STOP")
+    expect not second.stderr().contains("out of date")
+  })
+}
+
+test "a plan that breaks a minimum time isn't exported" with scenarios {
+  with_friday_planned(() => {
+    app = launch(on_friday, "Engine")
+    press(
+      app,
+      " j2x",
+      "Not exported. At 03:00, Engine stops after running 2 h of the 3 h it needs.",
+    )
+    expect screen(app).contains("at 03:00") and read_file(friday_page) is none
+    quit(app)
+  })
+}
+
+test "an export that fails says so" with scenarios {
+  with_friday_planned(() => {
+    app = launch(on_friday, "Engine")
+    set_disk_fault(:full)
+    press(app, "x", "Not exported")
+    expect read_file(friday_page) is none
+    quit(app)
   })
 }

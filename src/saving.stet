@@ -1,13 +1,17 @@
 // Keeps the folder up to date with what's on the screen.
 import extra/term_ui as ui
 import ./app { App }
-import ./folder { save_plan }
+import ./folder { instructions_name, save_instructions, save_plan }
+import ./switching { TooSoon }
 
 const save_delay = 50ms
 const retry_interval = 2s
 
 pub fn save_changes(folder: Path, edit app: App) {
-  if not app.needs_saving() { return }
+  if app.needs_saving() { save(folder, edit app) }
+}
+
+fn save(folder: Path, edit app: App) {
   save_plan(folder, app.draft.plan)
   app.saved = app.draft.plan
   app.save_problem = none
@@ -20,4 +24,30 @@ pub fn autosave(folder: Path, edit app: App) {
   if app.needs_saving() and ui.every("save", period) {
     save_changes(folder, edit app) catch e { app.save_problem = "{e}" }
   }
+}
+
+// The plan is saved first, even if it's unchanged, since the next day is carried over from it.
+pub fn export(folder: Path, edit app: App) {
+  claim before save_instructions(_, _, page) { App.instructions returned page }
+  claim before save_instructions(_, _, _) { save returned _ }
+
+  page = app.instructions() catch TooSoon(breach) {
+    app.go_to_breach(breach)
+    app.notice = "Not exported. {app.explain(breach)}"
+    return
+  }
+
+  date = app.draft.plan.date
+  {
+    save(folder, edit app)
+    save_instructions(folder, date, page)
+  } catch e {
+    app.notice = "Not exported: {e}"
+    return
+  }
+
+  app.exported = page
+  warnings = app.draft.sheet.problems(app.draft.plan).size
+  app.notice =
+    "Exported to {instructions_name(date)}, with {warnings.with_noun("warning", "warnings")}."
 }

@@ -5,23 +5,27 @@ import ./amounts { hours_in_day }
 import ./app { App, Tab }
 import ./form_view { show_form }
 import ./plan_view { show_plan }
+import ./switching { TooSoon }
 import ./tables { show_generators, show_hours }
 import ./wording
 
 table tab_title(tab: Tab) -> Str {
-  :plan       => "Plan"
-  :hours      => "Hours"
-  :generators => "Generators"
+  :plan         => "Plan"
+  :hours        => "Hours"
+  :generators   => "Generators"
+  :instructions => "Instructions"
 }
 
 table key_hints(tab: Tab) -> Str {
-  :plan       => "Space on/off  H/L extend  a add  e edit  f forecast  g grid  u undo"
-  :hours      => "Enter forecast  n next problem  g grid  u undo"
-  :generators => "a add  Enter edit  d remove  g grid  u undo"
+  :plan         => "Space on/off  H/L extend  a add  e edit  f forecast"
+  :hours        => "Enter forecast  n next problem  g grid  u undo"
+  :generators   => "a add  Enter edit  d remove  g grid  u undo"
+  :instructions => "Up/Down scroll"
 }
 
-// This runs again after every key or timer, so the state changes only inside a handler.
-pub fn show(edit app: App) {
+// This runs again after every key or timer, so the state changes only inside a handler. Returns
+// true when the user asks for an export.
+pub fn show(edit app: App) -> Bool {
   title_bar(app)
   ui.separator()
   match app.tab {
@@ -37,11 +41,25 @@ pub fn show(edit app: App) {
       show_generators(edit app)
       generator_keys(edit app)
     }
+    :instructions => show_instructions(app)
   }
 
   common_keys(edit app)
   status_line(app)
   show_form(edit app)
+  is_typed('x')
+}
+
+fn show_instructions(app: App) {
+  page = app.instructions() catch TooSoon(breach) {
+    ui.text("There are no instructions while a minimum time is broken.")
+    ui.text(app.explain(breach), style: Style { color: :red })
+    ui.spacer()
+    return
+  }
+
+  lines = page.lines()
+  ui.scroll_list("instructions", lines.size, i => ui.label(lines[i]))
 }
 
 fn title_bar(app: App) {
@@ -64,8 +82,12 @@ fn status_line(app: App) {
     ui.text("Not saved: {problem}", style: Style { color: :red, bold: true })
   }
 
+  if app.has_stale_export() {
+    ui.label("The exported instructions are out of date.", style: Style { color: :yellow })
+  }
+
   if not app.notice.is_empty() { ui.text(app.notice, style: Style { color: :yellow }) }
-  ui.label("{key_hints(app.tab)}  q quit", style: Style { dim: true })
+  ui.label("{key_hints(app.tab)}  x export  q quit", style: Style { dim: true })
 }
 
 fn is_typed(letter: Char) -> Bool { ui.is_pressed(:char(letter)) }

@@ -19,7 +19,7 @@ fn Desk.new(plan: Plan, size: (Int, Int) = (80, 24)) -> Desk {
 // Types the keys, and returns what's then on the screen.
 fn Desk.press(edit self, keys: Str) -> Text {
   @session.send_keys(keys, uses_alt: false)
-  @session.render((edit provider) => with ui.View = edit provider { show(edit @app) }).text()
+  @session.render((edit provider) => with ui.View = edit provider { _ = show(edit @app) }).text()
 }
 
 fn busy_day() -> Plan {
@@ -202,4 +202,10 @@ test "the table of generators has what was entered, and each one's day" {
   expect screen.contains("Diesel 100-600 0.3000 20.00 1/2 h off 100 h 800 280.00")
   _ = desk.press("{down}\rSpare\r")
   expect desk.app.draft.plan.generators[1].name == "Spare"
+}
+
+test "the instructions can be read before they're exported" {
+  var desk = Desk(busy_day())
+  expect desk.press("4").contains("At 05:00, Diesel starts after resting 1 h of the 2 h it needs.")
+  expect desk.press("1jllll 4").contains("06:00  STOP   Diesel")
 }
