@@ -1,7 +1,9 @@
 // The state of the interface, and what the user can do to it. It knows nothing about the screen.
+import unicode
 import ./amounts { Hour, hours_in_day }
 import ./draft { Draft }
 import ./form { Form, Refusal, Subject }
+import ./generator { Carried, Generator }
 import ./instructions { write_instructions }
 import ./plan { Plan }
 import ./switching { TooSoon }
@@ -14,7 +16,8 @@ pub data App {
   draft: Draft,
   saved: Plan,  // as it was opened, or last saved
   save_problem: Text? = none,
-  exported: Text? = none,  // what the file of instructions holds
+  exported: Text? = none,             // what the file of instructions holds
+  handed_over: List<Generator> = [],  // as the latest earlier plan leaves them
   tab: Tab = :plan,
   row: Size = 0,
   hour: Hour = 0,
@@ -81,6 +84,25 @@ pub fn App.extend(edit self, hours: Int) {
 fn App.set_state(edit self, is_on: Bool) {
   (row, hour) = (@row, @hour)
   @draft.change(plan => plan.generators[row].is_on[hour] = is_on)
+}
+
+// The generators whose carried hours aren't what the earlier plan hands over, each with what that
+// does. Either the earlier plan has changed since, or the user knows that it wasn't followed.
+pub fn App.carry_differences(self) -> List<(Size, Carried)> {
+  expected = Map.of(@handed_over, each => (unicode.name_key(each.name), each.carried))
+  var differences = List<(Size, Carried)>()
+  for i, generator in @draft.plan.generators {
+    carried = expected.get(unicode.name_key(generator.name)) else continue
+    if carried != generator.carried { differences.push((i, carried)) }
+  }
+
+  differences
+}
+
+pub fn App.carry_over_again(edit self) {
+  differences = @carry_differences()
+  @draft.change(plan => for (i, carried) in differences { plan.generators[i].carried = carried })
+  @notice = "Carried over {differences.size.with_noun("generator", "generators")} again."
 }
 
 pub fn App.open_form(edit self, subject: Subject) { @form = Form(subject, @draft.plan) }

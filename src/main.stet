@@ -10,8 +10,8 @@ import time
 import zone
 import extra/term_ui as ui
 import ./app { App }
-import ./folder { load_instructions, load_plan, lock_folder, plan_text }
-import ./plan { Plan }
+import ./folder { lock_folder, plan_text }
+import ./opening { open_day }
 import ./saving { autosave, export, save_changes }
 import ./view
 
@@ -49,12 +49,8 @@ fn tomorrow() -> time.Date {
   today.plus_days(1) else panic("today isn't the last day of the year 9999")
 }
 
-fn open_day(options: Options) -> App {
-  date = options.date else tomorrow()
-  folder = options.folder.path()
-  var app = App(load_plan(folder, date) else Plan(date))
-  app.exported = load_instructions(folder, date)
-  app
+fn prepare(options: Options) -> App {
+  open_day(options.folder.path(), options.date else tomorrow())
 }
 
 fn complain(message: Str) -> u8 { io.report(1, "dayplan: {system.unquoted_line(message)}") }
@@ -63,7 +59,7 @@ fn main() -> u8 {
   options = cli.read<Options>("dayplan") catch e { return cli.report(e) }
   folder = options.folder.path()
   _lock = lock_folder(folder) catch e { return complain("{e}") }
-  var app = open_day(options) catch e { return complain("{e}") }
+  var app = prepare(options) catch e { return complain("{e}") }
   ending = run_on_screen(folder, edit app) catch e {
     return complain("can't use the terminal: {e}")
   }

@@ -5,6 +5,7 @@ import server/scenarios {
   HostProcess, becomes_true, read_file, power_loss, run_command, set_disk_fault, start_command,
   wait, write_file,
 }
+import ./plan { Plan }
 import ./samples { campus, diesel, engine }
 
 const on_friday = "plans --date 2027-01-08"
@@ -194,5 +195,56 @@ test "an export that fails says so" with scenarios {
     press(app, "x", "Not exported")
     expect read_file(friday_page) is none
     quit(app)
+  })
+}
+
+const on_saturday = "plans --date 2027-01-09"
+const end = "\x1b[F"
+
+test "a run that begins late on one day has to be finished on the next" with scenarios {
+  with_friday_planned(() => {
+    friday = launch(on_friday, "Engine")
+    friday.type_text("{end} ")
+    quit(friday)
+
+    saturday = launch(on_saturday, "Carried over from Fri 2027-01-08.")
+    press(saturday, "l x", "At 01:00, Engine stops after running 2 h of the 3 h it needs.")
+    press(saturday, "ul {"L".repeat(21)}x", "Exported")
+    quit(saturday)
+    expect read_file("plans/2027-01-09-instructions.txt") is some(page)
+      and page.contains("Running as the day begins: Engine\n\n02:00  STOP  Engine\n\n")
+  })
+}
+
+test "a change to yesterday's plan is noticed, and can be carried over" with scenarios {
+  with_friday_planned(() => {
+    first = launch(on_saturday, "Engine")
+    press(first, "x", "Exported")
+    quit(first)
+
+    friday = launch(on_friday, "Engine")
+    friday.type_text("{end} ")
+    quit(friday)
+
+    second = launch(on_saturday, "The earlier plan leaves Engine on 1 h.")
+    press(second, "c", "00:00  Engine stops after running 1 h of the 3 h it needs.")
+    expect not screen(second).contains("The earlier plan")
+    quit(second)
+  })
+}
+
+test "a gap since the last plan is pointed out, and just looking saves nothing" with scenarios {
+  with_friday_planned(() => {
+    quit(launch("plans --date 2027-01-11", "Check that nothing has switched since."))
+    expect read_file("plans/2027-01-11.json") is none
+  })
+}
+
+test "a damaged earlier plan stops a new day from being begun, but not resumed" with scenarios {
+  with_friday_planned(() => {
+    write_file("plans/2027-01-07.json", "?")
+    quit(launch(on_friday, "The hours carried over weren't checked"))
+    write_file(friday_file, "?")
+    expect run_command(on_saturday, has_terminal: true).exit_code == 1
   })
 }

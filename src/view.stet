@@ -82,13 +82,18 @@ fn status_line(app: App) {
     ui.text("Not saved: {problem}", style: Style { color: :red, bold: true })
   }
 
-  if app.has_stale_export() {
-    ui.label("The exported instructions are out of date.", style: Style { color: :yellow })
+  if app.carry_differences().first() is some((i, carried)) {
+    name = app.draft.plan.generators[i].name
+    warn("The earlier plan leaves {name} {wording.carried(carried)}. Press c to carry that over.")
   }
 
-  if not app.notice.is_empty() { ui.text(app.notice, style: Style { color: :yellow }) }
+  if app.has_stale_export() { warn("The exported instructions are out of date.") }
+
+  if not app.notice.is_empty() { warn(app.notice) }
   ui.label("{key_hints(app.tab)}  x export  q quit", style: Style { dim: true })
 }
+
+fn warn(message: Str) { ui.text(message, style: Style { color: :yellow }) }
 
 fn is_typed(letter: Char) -> Bool { ui.is_pressed(:char(letter)) }
 
@@ -110,6 +115,7 @@ fn common_keys(edit app: App) {
   if ui.is_pressed(:tab) { app.tab = Tab.all[(Int(app.tab) + 1) % Tab.all.size] }
   if is_typed('a') { app.open_form(:new_generator) }
   if is_typed('g') { app.open_form(:grid) }
+  if is_typed('c') { app.carry_over_again() }
   if is_typed('u') { app.undo() }
   if is_typed('U') { app.redo() }
   if is_typed('q') { ui.quit() }

@@ -1,0 +1,44 @@
+// Gathers what the folder knows about a day, as the program starts.
+import time
+import ./app { App }
+import ./folder { load_instructions, load_latest_before, load_plan }
+import ./plan { Plan }
+import ./wording
+
+pub fn open_day(folder: Path, date: time.Date) -> App {
+  var app = if load_plan(folder, date) is some(plan) {
+    resume(folder, plan)
+  } else {
+    begin(folder, date)
+  }
+
+  app.exported = load_instructions(folder, date)
+  app
+}
+
+// The earlier plan is only for comparing with, so this one can be opened even if that's damaged.
+fn resume(folder: Path, plan: Plan) -> App {
+  var app = App(plan)
+  earlier = load_latest_before(folder, plan.date) catch e {
+    app.notice = "The hours carried over weren't checked: {e}"
+    return app
+  }
+
+  if earlier is some(found) { app.handed_over = found.continued_on(plan.date).generators }
+  app
+}
+
+fn begin(folder: Path, date: time.Date) -> App {
+  earlier = load_latest_before(folder, date) else {
+    notice = "This is the first plan. Press g to say how much the grid can supply."
+    return App { ..App(Plan(date)), notice }
+  }
+
+  plan = earlier.continued_on(date)
+  var notice = "Carried over from {wording.day(earlier.date)}."
+  if time.days_between(earlier.date, date) > 1 {
+    notice.add(" Check that nothing has switched since.")
+  }
+
+  App { ..App(plan), handed_over: plan.generators, notice }
+}
