@@ -1,4 +1,4 @@
-// dayplan FOLDER [--date DATE]
+// dayplan FOLDER [--date DATE] [--forecast FILE]
 //
 // Plans which of a campus's generators to run in each hour of a day.
 import cli
@@ -11,6 +11,7 @@ import zone
 import extra/term_ui as ui
 import ./app { App }
 import ./folder { lock_folder, plan_text }
+import ./forecast_csv { read_forecast }
 import ./opening { open_day }
 import ./saving { autosave, export, save_changes }
 import ./view
@@ -18,10 +19,19 @@ import ./view
 // Plans which generators to run in each hour of a day. FOLDER keeps the plans.
 data Options {
   folder: cli.File,
-  date: time.Date?,  // the day to plan, such as 2027-01-08, if it isn't tomorrow
+  date: time.Date?,     // the day to plan, such as 2027-01-08, if it isn't tomorrow
+  forecast: cli.File?,  // a CSV file with the columns hour, demand_kw, solar_kw and price
 }
 
-Options is cli.Cli { folder as "FOLDER", date as "--date DATE" }
+Options is cli.Cli {
+  folder as "FOLDER", date as "--date DATE", forecast as "--forecast FILE"
+}
+
+data BadForecast { reason: Text }
+
+BadForecast is Shown {
+  fn text(self) -> Text { "can't read the forecast: {@reason}" }
+}
 
 // How long the program has to finish after a signal such as SIGTERM.
 const time_to_stop = 5s
@@ -44,13 +54,31 @@ fn run_on_screen(folder: Path, edit app: App) -> ui.Ending {
   ending
 }
 
-fn tomorrow() -> time.Date {
-  today = zone.local(system.time_zone()).to_local(Clock.now()).date
-  today.plus_days(1) else panic("today isn't the last day of the year 9999")
+fn tomorrow(local: zone.Zone) -> time.Date {
+  local.to_local(Clock.now()).date.plus_days(1) else panic("the year 9999 isn't over")
+}
+
+fn has_clock_change(local: zone.Zone, date: time.Date) -> Bool {
+  date.plus_days(1) is some(next) and local.start_of_day(next) - local.start_of_day(date) != 24h
 }
 
 fn prepare(options: Options) -> App {
-  open_day(options.folder.path(), options.date else tomorrow())
+  local = zone.local(system.time_zone())
+  date = options.date else tomorrow(local)
+  var app = open_day(options.folder.path(), date)
+  if options.forecast is some(file) {
+    forecast = read_forecast(io.read_text(file.path())) catch e {
+      fail BadForecast { reason: "{e}" }
+    }
+
+    app.draft.change(plan => plan.forecast = forecast)
+  }
+
+  if has_clock_change(local, date) {
+    app.notice = "The clocks change on this day, but it's planned as 24 hours. {app.notice}"
+  }
+
+  app
 }
 
 fn complain(message: Str) -> u8 { io.report(1, "dayplan: {system.unquoted_line(message)}") }

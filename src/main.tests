@@ -248,3 +248,37 @@ test "a damaged earlier plan stops a new day from being begun, but not resumed" 
     expect run_command(on_saturday, has_terminal: true).exit_code == 1
   })
 }
+
+fn forecast_file(hours: Int) -> Text {
+  var text = "hour,demand_kw,solar_kw,price\n"
+  for hour in 0..hours { text.add("{hour},{900 + hour},0,0.25\n") }
+  text
+}
+
+test "a new forecast replaces the old, and leaves the generators alone" with scenarios {
+  with_friday_planned(() => {
+    write_file("new.csv", forecast_file(24))
+    quit(launch("{on_friday} --forecast new.csv", "demand 900 kW"))
+    expect saved_friday().forecast[23].demand_kw == 923
+    expect saved_friday().generators == [engine("###"), diesel("")]
+  })
+}
+
+test "a forecast that's cut short or missing changes nothing" with scenarios {
+  (name, reason) = each(("short.csv", "there's no row for 23:00"), ("none.csv", "no such file"))
+  with_friday_planned(() => {
+    write_file("short.csv", forecast_file(23))
+    ran = run_command("{on_friday} --forecast {name}", has_terminal: true)
+    expect ran.exit_code == 1 and ran.stderr.contains("can't read the forecast")
+    expect ran.stderr.contains(reason) and saved_friday() == campus([engine("###"), diesel("")])
+  })
+}
+
+test "a day with no forecast, or with a clock change, says so" with scenarios {
+  scenarios.run(main, autostart: false, settings: ["TZ=EST5EDT,M3.2.0,M11.1.0"], () => {
+    quit(launch("plans --date 2027-03-14", "The clocks change on this day"))
+    app = launch("plans --date 2027-03-15", "There's no demand yet.")
+    expect not screen(app).contains("clocks")
+    quit(app)
+  })
+}

@@ -82,6 +82,10 @@ fn status_line(app: App) {
     ui.text("Not saved: {problem}", style: Style { color: :red, bold: true })
   }
 
+  if app.draft.plan.forecast.all(hour => hour.demand_kw == 0) {
+    warn("There's no demand yet. Press f to type it, or start with --forecast FILE.")
+  }
+
   if app.carry_differences().first() is some((i, carried)) {
     name = app.draft.plan.generators[i].name
     warn("The earlier plan leaves {name} {wording.carried(carried)}. Press c to carry that over.")
