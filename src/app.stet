@@ -22,6 +22,7 @@ pub data App {
   row: Size = 0,
   hour: Hour = 0,
   form: Form? = none,
+  shows_help: Bool = false,
   notice: Text = "",  // shown until the next key
 }
 

@@ -4,6 +4,7 @@ import extra/tui { Key, Mods, Style }
 import ./amounts { hours_in_day }
 import ./app { App, Tab }
 import ./form_view { show_form }
+import ./help { show_help }
 import ./plan_view { show_plan }
 import ./switching { TooSoon }
 import ./tables { show_generators, show_hours }
@@ -47,6 +48,7 @@ pub fn show(edit app: App) -> Bool {
   common_keys(edit app)
   status_line(app)
   show_form(edit app)
+  show_help(edit app)
   is_typed('x')
 }
 
@@ -94,7 +96,7 @@ fn status_line(app: App) {
   if app.has_stale_export() { warn("The exported instructions are out of date.") }
 
   if not app.notice.is_empty() { warn(app.notice) }
-  ui.label("{key_hints(app.tab)}  x export  q quit", style: Style { dim: true })
+  ui.label("{key_hints(app.tab)}  x export  ? help  q quit", style: Style { dim: true })
 }
 
 fn warn(message: Str) { ui.text(message, style: Style { color: :yellow }) }
@@ -122,6 +124,7 @@ fn common_keys(edit app: App) {
   if is_typed('c') { app.carry_over_again() }
   if is_typed('u') { app.undo() }
   if is_typed('U') { app.redo() }
+  if is_typed('?') { app.shows_help = true }
   if is_typed('q') { ui.quit() }
 }
 

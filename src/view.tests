@@ -209,3 +209,9 @@ test "the instructions can be read before they're exported" {
   expect desk.press("4").contains("At 05:00, Diesel starts after resting 1 h of the 2 h it needs.")
   expect desk.press("1jllll 4").contains("06:00  STOP   Diesel")
 }
+
+test "help covers the plan until it's closed" {
+  var desk = Desk(busy_day())
+  expect desk.press("? d").contains("whether losing any one source could be covered")
+  expect not desk.press(escape).contains("Help") and desk.app.draft.plan == busy_day()
+}
