@@ -43,7 +43,13 @@ pub fn draw_chart(edit frame: Frame, app: App) {
   pen.draw_prices(edit frame, app)
   pen.draw_generators(edit frame, app)
   pen.draw_power(edit frame, "Solar", balances.map(each => each.solar_kw), :yellow)
-  pen.draw_power(edit frame, "Grid", balances.map(each => each.grid_kw), :cyan)
+  pen.draw_power(
+    edit frame,
+    "Grid",
+    balances.map(each => each.grid_kw),
+    :cyan,
+    full_kw: plan.grid_limit_kw,
+  )
   pen.draw_power(edit frame, "Shortfall", balances.map(each => each.shortfall), :red)
   pen.draw_power(edit frame, "Surplus", balances.map(each => each.surplus), :magenta)
   pen.draw_cover(edit frame, balances)
@@ -82,8 +88,16 @@ fn bar(amount: Int, most: Int, width: Size, color: Color) -> Cell {
 
 const nothing = Cell { text: "·", style: muted }
 
-fn Pen.draw_power(edit self, edit frame: Frame, label: Str, amounts: [Int], color: Color) {
-  peak = amounts.max() else panic("a day has hours")
+// A full bar is `full_kw`, or without that, the day's peak.
+fn Pen.draw_power(
+  edit self,
+  edit frame: Frame,
+  label: Str,
+  amounts: [Int],
+  color: Color,
+  full_kw: Int? = none,
+) {
+  peak = full_kw else amounts.max() else panic("a day has hours")
   width = @cell_width
   @draw_row(edit frame, label, kw(amounts[@hour]), hour => {
     if amounts[hour] == 0 { nothing } else { bar(amounts[hour], peak, width, color) }

@@ -65,7 +65,7 @@ fn show_instructions(app: App) {
 }
 
 fn title_bar(app: App) {
-  ui.row(gap: 1, () => {
+  ui.row(gap: 2, () => {
     ui.label(wording.day(app.draft.plan.date))
     for tab in Tab.all {
       ui.label("{Int(tab) + 1} {tab_title(tab)}", style: Style {

@@ -29,6 +29,7 @@ pub fn source_name(plan: Plan, source: Source) -> Text {
 
 // Says what would happen if the largest source were lost.
 pub fn worst_loss(plan: Plan, balance: Balance) -> Text {
+  if balance.cover.largest_kw == 0 { return "No source can give any power." }
   margin = balance.cover.margin()
   outcome = if margin < 0 { "{kw(-margin)} unmet" } else { "{kw(margin)} to spare" }
   "Losing {source_name(plan, balance.largest_source())} would leave {outcome}."
