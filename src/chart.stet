@@ -25,7 +25,10 @@ data Cell { text: Text, style: Style }
 // Draws a row at a time, from the top. Each row ends with its value at the selected `hour`.
 type Pen { label_width: Size, cell_width: Size, hour: Hour, row: Int = 0 }
 
-pub fn chart_height(app: App) -> Size { fixed_rows + max(app.draft.plan.generators.size, 1) }
+// As much of `room` as the chart can use, but always enough to show one generator.
+pub fn chart_height(app: App, room: Int) -> Size {
+  fixed_rows + max(min(app.draft.plan.generators.size, room - fixed_rows), 1)
+}
 
 pub fn draw_chart(edit frame: Frame, app: App) {
   cell_width = ((frame.columns - min_label_width - value_width) / hours_in_day).clamp(1, 5)

@@ -11,7 +11,7 @@ const rows_below_chart = 7
 
 pub fn show_plan(app: App) {
   ui.with_size((_, rows) => {
-    height = min(chart_height(app), max(rows - rows_below_chart, 0))
+    height = chart_height(app, rows - rows_below_chart)
     ui.canvas(height: :fixed(height), (edit frame) => draw_chart(edit frame, app))
     ui.separator()
     hour_sums(app)

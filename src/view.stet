@@ -75,7 +75,10 @@ fn title_bar(app: App) {
     }
 
     ui.spacer()
-    ui.label("Cost {wording.money(app.draft.sheet.cost().total())}", style: Style { bold: true })
+
+    // On a narrow screen, the rest is cut short before the cost is.
+    cost = "Cost {wording.money(app.draft.sheet.cost().total())}"
+    ui.label(cost, style: Style { bold: true }, width: :fixed(cost.size))
   })
 }
 

@@ -215,3 +215,9 @@ test "help covers the plan until it's closed" {
   expect desk.press("? d").contains("whether losing any one source could be covered")
   expect not desk.press(escape).contains("Help") and desk.app.draft.plan == busy_day()
 }
+
+test "a small screen keeps the whole cost and every row of the chart" {
+  var desk = Desk(busy_day(), (60, 16))
+  screen = desk.press("")
+  expect screen.contains("Cost 4,480.00") and screen.contains("Covers any one loss")
+}
