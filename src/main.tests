@@ -282,3 +282,15 @@ test "a day with no forecast, or with a clock change, says so" with scenarios {
     quit(app)
   })
 }
+
+test "a change that's still waiting to be saved survives a hangup" with scenarios {
+  with_friday_planned(() => {
+    app = launch(on_friday, "Engine")
+    app.type_text("j ")
+    wait(10ms)
+    expect saved_friday() == campus([engine("###"), diesel("")])
+    app.signal(:hup)
+    _ = app.wait_for_exit(10s)
+    expect saved_friday() == campus([engine("###"), diesel("#")])
+  })
+}

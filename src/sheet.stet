@@ -9,6 +9,8 @@ pub data HourResult { balance: Balance, cost: Cost }
 pub data Sheet { hours: List<HourResult> } where hours.size == hours_in_day
 
 pub fn Sheet.new(plan: Plan) -> Sheet {
+  claim every hour in 0..hours_in_day { result.hours[hour].balance == balance_hour(plan, hour) }
+
   Sheet {
     hours: List.filled_by(hours_in_day, hour => {
       balance = balance_hour(plan, hour)
