@@ -8,7 +8,8 @@
   a negative price, and a surplus is shown and earns nothing.
 - **Should a risky plan be exported?** One that breaks a minimum time isn't. One with a shortfall, a
   surplus or a loss that can't be covered is, with warnings, since there may be no better plan.
-- **What about the two days a year when the clocks change?** Every plan has 24 hours.
+- **What about the two days a year when the clocks change?** Every plan has 24 hours, and the
+  program warns as it opens such a day. A run across the skipped hour is really an hour shorter.
 
 ## Rules that must always hold
 1. Each hour's supply, plus its shortfall, less its surplus, is exactly its demand, in whole
@@ -20,3 +21,31 @@
    minimum resting time, counting the hours carried over from yesterday.
 6. The instructions have every start and stop in the plan, and no others.
 7. A change that I've made isn't lost without my being told.
+
+## Other rules
+- The largest source is the one with the most capacity in that hour. The grid's is its limit, and
+  solar's is its forecast.
+- Only running generators count as cover, and they and the grid can be raised to their maximum at
+  once.
+- At equal costs, generators are loaded in the order listed, and before the grid.
+- A running cost is per kilowatt-hour, and is paid on a surplus too. A shortfall costs nothing.
+- Each source's cost for an hour is rounded to the cent, half away from zero, and totals are sums
+  of those. There's one currency, which isn't named.
+- A start is paid for in its hour, including at 00:00 if the generator was off as yesterday ended.
+- A toggle that breaks a minimum time is allowed and marked, since runs are built an hour at a time.
+- A run or a rest that reaches midnight is never too short. The next day has to finish it.
+- A new day, or a new generator, stays all day in the state that it's carried over in. Days with no
+  plan count as hours in that state.
+- Carried hours can be typed over. While they differ from what the earlier plan leaves a generator
+  of that name, the screen says so, and an export uses the typed ones.
+- Within an hour, the instructions give starts before stops.
+- An export replaces that day's last one. If the plan no longer matches it, the file is left as it
+  is, and the program says so on the screen and as it ends.
+- A new day's file isn't written until something is changed, loaded or exported.
+- A save follows a change within a tenth of a second. If it fails, it's tried every two seconds, and
+  a plan that's still unsaved at the end is printed, with exit code 1.
+- One copy of the program at a time can have a folder open.
+- A damaged plan or forecast is refused, and nothing is changed.
+- Generators' names have to differ by more than their capitals.
+- Power is 0 to 999,999 kW, times are 0 to 99,999 hours, and a start costs up to 999,999,999.99.
+  Costs per kilowatt-hour have four places and go up to 9,999.9999. Only the grid's can be negative.
