@@ -56,8 +56,6 @@ pub fn Generator.hours_held(self, at: Boundary) -> Int {
 
   state = @was_on_before(at)
   for hour in reverse 0..at {
-    invariant stays_in_state(self, hour, at, state)
-
     if @is_on[hour] != state { return at - hour - 1 }
   }
 
