@@ -32,11 +32,24 @@ spec fn running_capacity(generator: Generator, hour: Hour) -> Int {
   if generator.is_on[hour] { generator.max_kw } else { 0 }
 }
 
-// Whether the rest could meet the demand without a source that can give this much.
-spec fn could_lose(plan: Plan, hour: Hour, lost_kw: Int) -> Bool {
+// What all the sources together could give beyond the demand.
+spec fn spare_capacity(plan: Plan, hour: Hour) -> Int {
   generators = plan.generators.sum(generator => running_capacity(generator, hour))
   forecast = plan.forecast[hour]
-  generators + forecast.solar_kw + plan.grid_limit_kw - lost_kw >= forecast.demand_kw
+  generators + forecast.solar_kw + plan.grid_limit_kw - forecast.demand_kw
+}
+
+// Whether the rest could meet the demand without a source that can give this much.
+spec fn could_lose(plan: Plan, hour: Hour, lost_kw: Int) -> Bool {
+  spare_capacity(plan, hour) >= lost_kw
+}
+
+spec fn has_capacity(plan: Plan, hour: Hour, source: Source, kw: Int) -> Bool {
+  match source {
+    :generator(i) => i < plan.generators.size and running_capacity(plan.generators[i], hour) == kw
+    :solar => plan.forecast[hour].solar_kw == kw
+    :grid => plan.grid_limit_kw == kw
+  }
 }
 
 pub fn balance_hour(plan: Plan, hour: Hour) -> Balance {
@@ -104,6 +117,19 @@ pub fn balance_hour(plan: Plan, hour: Hour) -> Balance {
       and every generator in generators {
         could_lose(plan, hour, running_capacity(generator, hour))
       })
+
+  // The source that's named as lost has the capacity that's shown, and no other has more.
+  spec largest_kw = result.cover.largest_kw
+  claim has_capacity(plan, hour, result.largest_source(), largest_kw)
+  claim plan.grid_limit_kw <= largest_kw and forecast.solar_kw <= largest_kw
+  claim every generator in generators { running_capacity(generator, hour) <= largest_kw }
+
+  claim result.cover.spare == spare_capacity(plan, hour)
+  claim result.cover.margin() == spare_capacity(plan, hour) - largest_kw
+
+  // An hour that's already short never shows anything to spare, and is never called covered.
+  claim result.shortfall == max(-result.cover.spare, 0)
+  claim if result.shortfall > 0 { not result.cover.is_covered() }
 
   offers = offers_at(plan, hour)
   demand = plan.forecast[hour].demand_kw
