@@ -90,10 +90,13 @@ pub fn balance_hour(plan: Plan, hour: Hour) -> Balance {
       and every i, generator in generators { result.generator_kw[i] <= generator.min_kw }
   }
 
-  // Nothing gives more than it has to while something cheaper has room.
+  // Nothing gives more than it has to while something cheaper has room. At equal costs, the
+  // generators go in the order listed, and before the grid.
   claim every i, dear in generators {
     every j, cheap in generators {
-      if result.generator_kw[i] > dear.min_kw and cheap.running_cost < dear.running_cost {
+      goes_first = cheap.running_cost < dear.running_cost
+        or (cheap.running_cost == dear.running_cost and j < i)
+      if result.generator_kw[i] > dear.min_kw and goes_first {
         result.generator_kw[j] == running_capacity(cheap, hour)
       }
     }
@@ -106,7 +109,7 @@ pub fn balance_hour(plan: Plan, hour: Hour) -> Balance {
   }
 
   claim every i, generator in generators {
-    if result.grid_kw > 0 and generator.running_cost < forecast.price {
+    if result.grid_kw > 0 and generator.running_cost <= forecast.price {
       result.generator_kw[i] == running_capacity(generator, hour)
     }
   }

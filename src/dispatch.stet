@@ -12,18 +12,24 @@ pub spec fn is_within_ranges(offers: [Offer], outputs: [Int]) -> Bool {
     and every i in 0..offers.size { offers[i].low <= outputs[i] <= offers[i].high }
 }
 
-// No kilowatt could be moved from a dearer source to a cheaper one.
+// Of two offers at the same price, the earlier is raised first.
+spec fn is_raised_before(offers: [Offer], first: Int, second: Int) -> Bool {
+  offers[first].price < offers[second].price
+    or (offers[first].price == offers[second].price and first < second)
+}
+
+// No kilowatt could be moved from a dearer source to a cheaper one, or to an earlier one that costs
+// the same.
 pub spec fn is_cheapest_first(offers: [Offer], outputs: [Int]) -> Bool {
   outputs.size == offers.size and every cheap in 0..offers.size {
     every dear in 0..offers.size {
-      if offers[cheap].price < offers[dear].price and outputs[dear] > offers[dear].low {
+      if is_raised_before(offers, cheap, dear) and outputs[dear] > offers[dear].low {
         outputs[cheap] == offers[cheap].high
       }
     }
   }
 }
 
-// Of two offers at the same price, the earlier is raised first.
 pub fn share_load(offers: [Offer], demand: Kw) -> Dispatch {
   claim result.outputs.sum() + result.shortfall - result.surplus == demand
   claim is_within_ranges(offers, result.outputs)
@@ -67,7 +73,7 @@ fn merit_order(offers: [Offer]) -> List<Int> {
   claim every i in result { 0 <= i < offers.size }
   claim every i in 0..offers.size { result.has(i) }
   claim every later in 0..result.size {
-    every earlier in 0..later { offers[result[earlier]].price <= offers[result[later]].price }
+    every earlier in 0..later { is_raised_before(offers, result[earlier], result[later]) }
   }
 
   List.filled_by(offers.size, i => i).sorted_by(i => offers[i].price)
