@@ -39,6 +39,11 @@ pub spec fn stays_in_state(generator: Generator, from: Int, to: Int, is_on: Bool
   every hour in from..to { is_in_state(generator, hour, is_on) }
 }
 
+pub spec fn changes_to(generator: Generator, hour: Hour, is_on: Bool) -> Bool {
+  before = if hour == 0 { generator.carried.is_on } else { generator.is_on[hour - 1] }
+  generator.is_on[hour] == is_on and before != is_on
+}
+
 pub fn Generator.was_on_before(self, at: Boundary) -> Bool {
   claim if at == 0 { result == @carried.is_on } else { result == @is_on[at - 1] }
 

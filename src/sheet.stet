@@ -1,7 +1,7 @@
 // The results for a whole day, and what's wrong with it.
 import ./amounts { Hour, hours_in_day }
 import ./balance { Balance, balance_hour }
-import ./cost { Cost, hour_cost }
+import ./cost { Cost, hour_cents, hour_cost, is_cost_of }
 import ./plan { Plan }
 
 pub data HourResult { balance: Balance, cost: Cost }
@@ -10,6 +10,15 @@ pub data Sheet { hours: List<HourResult> } where hours.size == hours_in_day
 
 pub fn Sheet.new(plan: Plan) -> Sheet {
   claim every hour in 0..hours_in_day { result.hours[hour].balance == balance_hour(plan, hour) }
+  claim every hour in 0..hours_in_day {
+    is_cost_of(result.hours[hour].cost, plan, hour, result.hours[hour].balance)
+  }
+
+  // Nothing but a price below zero can make an hour look as if it earned money.
+  claim every hour in 0..hours_in_day {
+    cost = result.hours[hour].cost
+    cost.running >= 0 and cost.starting >= 0 and (cost.grid >= 0 or plan.forecast[hour].price < 0)
+  }
 
   Sheet {
     hours: List.filled_by(hours_in_day, hour => {
@@ -20,9 +29,21 @@ pub fn Sheet.new(plan: Plan) -> Sheet {
 }
 
 pub fn Sheet.cost(self) -> Cost {
+  claim result.running.units == @hours.sum(hour => hour.cost.running.units)
+  claim result.starting.units == @hours.sum(hour => hour.cost.starting.units)
+  claim result.grid.units == @hours.sum(hour => hour.cost.grid.units)
+
   var cost = Cost {}
   for hour in @hours { cost.add(hour.cost) }
   cost
+}
+
+// The figure that the manager decides by, from the plan to the total.
+pub proof fn day_pays_for_all_energy_and_starts(plan: Plan) {
+  claim if Sheet(plan) returns sheet {
+    sheet.cost().total().units == range_list(0, hours_in_day)
+      .sum(hour => { hour_cents(plan, hour, sheet.hours[hour].balance) })
+  }
 }
 
 // `too_soon` has the position of a generator that's switched before its minimum time is up.

@@ -1,6 +1,6 @@
 // The starts and stops that carry out a plan.
 import ./amounts { Hour, hours_in_day }
-import ./generator { Generator, stays_in_state }
+import ./generator { Generator, changes_to, stays_in_state }
 import ./plan { Plan }
 
 // `generator` is a position in the plan's list.
@@ -8,11 +8,6 @@ pub data Switch { hour: Hour, generator: Size, is_start: Bool }
 
 // The first switch that would break a minimum time.
 pub data TooSoon { hour: Hour, generator: Size }
-
-spec fn changes_to(generator: Generator, hour: Hour, is_on: Bool) -> Bool {
-  before = if hour == 0 { generator.carried.is_on } else { generator.is_on[hour - 1] }
-  generator.is_on[hour] == is_on and before != is_on
-}
 
 spec fn is_planned(plan: Plan, switch: Switch) -> Bool {
   switch.generator < plan.generators.size
