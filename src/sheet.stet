@@ -1,7 +1,7 @@
 // The results for a whole day, and what's wrong with it.
 import ./amounts { Hour, hours_in_day }
 import ./balance { Balance, balance_hour }
-import ./cost { Cost, hour_cents, hour_cost, is_cost_of }
+import ./cost { Cost, energy_cents, generator_cost, hour_cents, hour_cost, is_cost_of, start_cents }
 import ./plan { Plan }
 
 pub data HourResult { balance: Balance, cost: Cost }
@@ -44,6 +44,26 @@ pub proof fn day_pays_for_all_energy_and_starts(plan: Plan) {
     sheet.cost().total().units == range_list(0, hours_in_day)
       .sum(hour => { hour_cents(plan, hour, sheet.hours[hour].balance) })
   }
+}
+
+// One generator's share of the day's cost. `row` is its position in the plan.
+pub fn Sheet.cost_of(self, plan: Plan, row: Size) -> Cost {
+  proved require self == Sheet(plan)
+  require row < plan.generators.size
+  spec generator = plan.generators[row]
+  claim result.running.units == @hours.sum(
+    hour => energy_cents(hour.balance.generator_kw.get(row) else 0, generator.running_cost)
+  )
+  claim result.starting.units
+    == range_list(0, hours_in_day).sum(hour => start_cents(generator, hour))
+  claim result.grid == 0
+
+  var cost = Cost {}
+  for hour, each in @hours {
+    cost.add(generator_cost(plan.generators[row], hour, each.balance.generator_kw[row]))
+  }
+
+  cost
 }
 
 // `too_soon` has the position of a generator that's switched before its minimum time is up.

@@ -24,3 +24,10 @@ test "any plan can be worked out" (plan: Plan) {
   sheet = Sheet(plan)
   expect sheet.cost().total() == sheet.hours.sum(hour => hour.cost.total())
 }
+
+test "the generators' costs and the grid's add up to the day's" (plan: Plan) {
+  sheet = Sheet(plan)
+  var cost = Cost { grid: sheet.cost().grid }
+  for row in 0..plan.generators.size { cost.add(sheet.cost_of(plan, row)) }
+  expect cost == sheet.cost()
+}

@@ -3,7 +3,7 @@ import extra/term_ui as ui
 import extra/tui { Style }
 import ./amounts { Hour, hours_in_day }
 import ./app { App }
-import ./cost { Cost, generator_cost }
+import ./cost { Cost }
 import ./draft { Draft }
 import ./sheet { HourResult }
 import ./wording { clock, money }
@@ -113,15 +113,6 @@ fn generator_cell(draft: Draft, row: Size, column: GeneratorColumn) -> Text {
     :min_hours => "{generator.min_hours_on}/{generator.min_hours_off} h"
     :carried => wording.carried(generator.carried)
     :energy => draft.sheet.hours.sum(hour => hour.balance.generator_kw[row]).with_commas()
-    :cost => money(day_cost(draft, row).total())
+    :cost => money(draft.sheet.cost_of(draft.plan, row).total())
   }
-}
-
-fn day_cost(draft: Draft, row: Size) -> Cost {
-  var cost = Cost {}
-  for hour, each in draft.sheet.hours {
-    cost.add(generator_cost(draft.plan.generators[row], hour, each.balance.generator_kw[row]))
-  }
-
-  cost
 }
