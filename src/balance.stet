@@ -33,7 +33,7 @@ spec fn running_capacity(generator: Generator, hour: Hour) -> Int {
 }
 
 // What all the sources together could give beyond the demand.
-spec fn spare_capacity(plan: Plan, hour: Hour) -> Int {
+pub spec fn spare_capacity(plan: Plan, hour: Hour) -> Int {
   generators = plan.generators.sum(generator => running_capacity(generator, hour))
   forecast = plan.forecast[hour]
   generators + forecast.solar_kw + plan.grid_limit_kw - forecast.demand_kw
@@ -42,6 +42,20 @@ spec fn spare_capacity(plan: Plan, hour: Hour) -> Int {
 // Whether the rest could meet the demand without a source that can give this much.
 spec fn could_lose(plan: Plan, hour: Hour, lost_kw: Int) -> Bool {
   spare_capacity(plan, hour) >= lost_kw
+}
+
+pub spec fn could_lose_any_source(plan: Plan, hour: Hour) -> Bool {
+  could_lose(plan, hour, plan.grid_limit_kw)
+    and could_lose(plan, hour, plan.forecast[hour].solar_kw)
+    and every generator in plan.generators {
+      could_lose(plan, hour, running_capacity(generator, hour))
+    }
+}
+
+// What the solar panels and the running generators can't help giving.
+pub spec fn least_supply(plan: Plan, hour: Hour) -> Int {
+  plan.generators.sum(generator => if generator.is_on[hour] { generator.min_kw } else { 0 })
+    + plan.forecast[hour].solar_kw
 }
 
 spec fn has_capacity(plan: Plan, hour: Hour, source: Source, kw: Int) -> Bool {
@@ -90,6 +104,8 @@ pub fn balance_hour(plan: Plan, hour: Hour) -> Balance {
       and every i, generator in generators { result.generator_kw[i] <= generator.min_kw }
   }
 
+  claim result.surplus == max(least_supply(plan, hour) - forecast.demand_kw, 0)
+
   // Nothing gives more than it has to while something cheaper has room. At equal costs, the
   // generators go in the order listed, and before the grid.
   claim every i, dear in generators {
@@ -114,13 +130,6 @@ pub fn balance_hour(plan: Plan, hour: Hour) -> Balance {
     }
   }
 
-  claim result.cover.is_covered()
-    == (could_lose(plan, hour, plan.grid_limit_kw)
-      and could_lose(plan, hour, forecast.solar_kw)
-      and every generator in generators {
-        could_lose(plan, hour, running_capacity(generator, hour))
-      })
-
   // The source that's named as lost has the capacity that's shown, and no other has more.
   spec largest_kw = result.cover.largest_kw
   claim has_capacity(plan, hour, result.largest_source(), largest_kw)
@@ -129,6 +138,7 @@ pub fn balance_hour(plan: Plan, hour: Hour) -> Balance {
 
   claim result.cover.spare == spare_capacity(plan, hour)
   claim result.cover.margin() == spare_capacity(plan, hour) - largest_kw
+  claim result.cover.is_covered() == could_lose_any_source(plan, hour)
 
   // An hour that's already short never shows anything to spare, and is never called covered.
   claim result.shortfall == max(-result.cover.spare, 0)

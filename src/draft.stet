@@ -9,7 +9,7 @@ pub type Draft {
   past: List<Frozen<Plan>> = [],
   undone: List<Frozen<Plan>> = [],
 }
-  claim @sheet == Sheet(@plan)
+  claim @sheet.is_for(@plan)
 
 pub fn Draft.new(take plan: Plan) -> Draft {
   sheet = Sheet(plan)

@@ -44,6 +44,14 @@ pub spec fn changes_to(generator: Generator, hour: Hour, is_on: Bool) -> Bool {
   generator.is_on[hour] == is_on and before != is_on
 }
 
+// Whether it has run, or rested, for long enough before any switch at this hour.
+pub spec fn keeps_minimums(generator: Generator, hour: Hour) -> Bool {
+  has_run = stays_in_state(generator, hour - generator.min_hours_on, hour, true)
+  has_rested = stays_in_state(generator, hour - generator.min_hours_off, hour, false)
+  (has_run or not changes_to(generator, hour, false))
+    and (has_rested or not changes_to(generator, hour, true))
+}
+
 pub fn Generator.was_on_before(self, at: Boundary) -> Bool {
   claim if at == 0 { result == @carried.is_on } else { result == @is_on[at - 1] }
 

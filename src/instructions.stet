@@ -7,8 +7,10 @@ import ./sheet { Sheet }
 import ./switching { Switch, switches }
 import ./wording { clock }
 
-// `sheet` has to be this plan's. Fails if the plan breaks a minimum time.
+// Fails if the plan breaks a minimum time.
 pub fn write_instructions(plan: Plan, sheet: Sheet) -> Text {
+  proved require sheet.is_for(plan)
+
   rows = switches(plan).map(switch => switch_row(plan, sheet, switch))
   var page = "Start and stop instructions for {wording.day(plan.date)}\n\n"
   page.add("Running as the day begins: {names_where(plan, each => each.carried.is_on)}\n\n")

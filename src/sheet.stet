@@ -1,7 +1,8 @@
 // The results for a whole day, and what's wrong with it.
 import ./amounts { Hour, hours_in_day }
-import ./balance { Balance, balance_hour }
+import ./balance { Balance, balance_hour, could_lose_any_source, least_supply, spare_capacity }
 import ./cost { Cost, energy_cents, generator_cost, hour_cents, hour_cost, is_cost_of, start_cents }
+import ./generator { keeps_minimums }
 import ./plan { Plan }
 
 pub data HourResult { balance: Balance, cost: Cost }
@@ -9,7 +10,10 @@ pub data HourResult { balance: Balance, cost: Cost }
 pub data Sheet { hours: List<HourResult> } where hours.size == hours_in_day
 
 pub fn Sheet.new(plan: Plan) -> Sheet {
-  claim every hour in 0..hours_in_day { result.hours[hour].balance == balance_hour(plan, hour) }
+  claim every hour in 0..hours_in_day {
+    balance_hour(plan, hour) returns _ and result.hours[hour].balance == balance_hour(plan, hour)
+  }
+
   claim every hour in 0..hours_in_day {
     is_cost_of(result.hours[hour].cost, plan, hour, result.hours[hour].balance)
   }
@@ -27,6 +31,8 @@ pub fn Sheet.new(plan: Plan) -> Sheet {
     }),
   }
 }
+
+pub spec fn Sheet.is_for(self, plan: Plan) -> Bool { Sheet(plan) returns _ and self == Sheet(plan) }
 
 pub fn Sheet.cost(self) -> Cost {
   claim result.running.units == @hours.sum(hour => hour.cost.running.units)
@@ -48,7 +54,7 @@ pub proof fn day_pays_for_all_energy_and_starts(plan: Plan) {
 
 // One generator's share of the day's cost. `row` is its position in the plan.
 pub fn Sheet.cost_of(self, plan: Plan, row: Size) -> Cost {
-  proved require self == Sheet(plan)
+  proved require @is_for(plan)
   require row < plan.generators.size
   spec generator = plan.generators[row]
   claim result.running.units == @hours.sum(
@@ -71,19 +77,101 @@ pub type Fault = too_soon(Size) | shortfall | uncovered | surplus
 
 pub data Problem { hour: Hour, fault: Fault }
 
+// This goes by what was entered, and not by the sheet.
+pub spec fn has_problem(plan: Plan, problem: Problem) -> Bool {
+  hour = problem.hour
+  match problem.fault {
+    :too_soon(i) => i < plan.generators.size and not keeps_minimums(plan.generators[i], hour)
+    :shortfall => spare_capacity(plan, hour) < 0
+    :uncovered => not could_lose_any_source(plan, hour)
+    :surplus => least_supply(plan, hour) > plan.forecast[hour].demand_kw
+  }
+}
+
+// A fault's place among those of its hour.
+spec fn rank(plan: Plan, fault: Fault) -> Int {
+  match fault {
+    :too_soon(i) => i
+    :shortfall => plan.generators.size
+    :uncovered => plan.generators.size + 1
+    :surplus => plan.generators.size + 2
+  }
+}
+
+// The order is strict, so no problem is there twice.
+spec fn is_in_order(plan: Plan, problems: [Problem]) -> Bool {
+  every j, later in problems {
+    every earlier in problems[..j] {
+      earlier.hour < later.hour
+        or (earlier.hour == later.hour and rank(plan, earlier.fault) < rank(plan, later.fault))
+    }
+  }
+}
+
 // Lists the problems in order of time, and within an hour, the worst first.
 pub fn Sheet.problems(self, plan: Plan) -> List<Problem> {
+  proved require @is_for(plan)
+  claim every problem: Problem { result.has(problem) == has_problem(plan, problem) }
+  claim is_in_order(plan, result)
+
   var problems = List<Problem>()
   for hour in 0..hours_in_day {
-    for i, generator in plan.generators {
-      if generator.switches_too_soon(hour) { problems.push(Problem { hour, fault: :too_soon(i) }) }
+    invariant every problem: Problem {
+      problems.has(problem) == (problem.hour < hour and has_problem(plan, problem))
     }
 
-    balance = @hours[hour].balance
-    if balance.shortfall > 0 { problems.push(Problem { hour, fault: :shortfall }) }
-    if not balance.cover.is_covered() { problems.push(Problem { hour, fault: :uncovered }) }
-    if balance.surplus > 0 { problems.push(Problem { hour, fault: :surplus }) }
+    invariant is_in_order(plan, problems)
+
+    problems.append(problems_at(plan, hour, @hours[hour].balance))
   }
 
+  problems
+}
+
+// What the manager takes "No problems." to mean.
+pub proof fn no_problems_means_a_safe_hour(plan: Plan, sheet: Sheet, hour: Hour) {
+  require sheet.is_for(plan)
+
+  spec balance = sheet.hours[hour].balance
+  claim if sheet.problems(plan).is_empty() {
+    balance.generator_kw.sum() + balance.solar_kw + balance.grid_kw == plan.forecast[hour].demand_kw
+      and balance.cover.spare >= balance.cover.largest_kw
+      and every generator in plan.generators { not generator.switches_too_soon(hour) }
+  }
+
+  spec problems = sheet.problems(plan)
+  prove if problems.is_empty() {
+    not problems.has(Problem { hour, fault: :shortfall })
+      and not problems.has(Problem { hour, fault: :uncovered })
+      and not problems.has(Problem { hour, fault: :surplus })
+      and every i in 0..plan.generators.size {
+        not problems.has(Problem { hour, fault: :too_soon(i) })
+      }
+  }
+}
+
+fn problems_at(plan: Plan, hour: Hour, balance: Balance) -> List<Problem> {
+  proved require balance_hour(plan, hour) returns _ and balance == balance_hour(plan, hour)
+  claim every problem: Problem {
+    result.has(problem) == (problem.hour == hour and has_problem(plan, problem))
+  }
+
+  claim is_in_order(plan, result)
+
+  var problems = List<Problem>()
+  for i, generator in plan.generators {
+    invariant every problem: Problem {
+      problems.has(problem)
+        == (problem.hour == hour and rank(plan, problem.fault) < i and has_problem(plan, problem))
+    }
+
+    invariant is_in_order(plan, problems)
+
+    if generator.switches_too_soon(hour) { problems.push(Problem { hour, fault: :too_soon(i) }) }
+  }
+
+  if balance.shortfall > 0 { problems.push(Problem { hour, fault: :shortfall }) }
+  if not balance.cover.is_covered() { problems.push(Problem { hour, fault: :uncovered }) }
+  if balance.surplus > 0 { problems.push(Problem { hour, fault: :surplus }) }
   problems
 }

@@ -1,6 +1,6 @@
 // The starts and stops that carry out a plan.
 import ./amounts { Hour, hours_in_day }
-import ./generator { Generator, changes_to, stays_in_state }
+import ./generator { changes_to, keeps_minimums }
 import ./plan { Plan }
 
 // `generator` is a position in the plan's list.
@@ -12,14 +12,6 @@ pub data TooSoon { hour: Hour, generator: Size }
 spec fn is_planned(plan: Plan, switch: Switch) -> Bool {
   switch.generator < plan.generators.size
     and changes_to(plan.generators[switch.generator], switch.hour, switch.is_start)
-}
-
-// Whether it has run, or rested, for long enough before any switch at this hour.
-spec fn keeps_minimums(generator: Generator, hour: Hour) -> Bool {
-  has_run = stays_in_state(generator, hour - generator.min_hours_on, hour, true)
-  has_rested = stays_in_state(generator, hour - generator.min_hours_off, hour, false)
-  (has_run or not changes_to(generator, hour, false))
-    and (has_rested or not changes_to(generator, hour, true))
 }
 
 // Returns the day's switches in order of time. Within an hour the starts come first, so that the

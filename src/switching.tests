@@ -1,4 +1,4 @@
-import ./generator { Carried }
+import ./generator { Carried, Generator }
 import ./samples { campus, diesel, engine }
 
 test "switches are in order of time, with an hour's starts before its stops" {
