@@ -1,3 +1,4 @@
+import ./amounts { Kw }
 import ./generator { Carried }
 import ./plan { Forecast }
 import ./samples { campus, diesel, engine }
@@ -51,4 +52,73 @@ test "a risky plan is written with its warnings" {
 
 test "a plan that breaks a minimum time has no page" {
   expect page_for(campus([engine("##")])) fails TooSoon { hour: 2, generator: 0 }
+}
+
+type Short = Int where 0 <= it <= 4
+
+// Puts off each switch until its minimum time is up, so that the plan has a page.
+fn made_lawful(drawn: Generator, name: Str, min_hours: (Short, Short)) -> Generator {
+  var unit = Generator { ..drawn, name, min_hours_on: min_hours.0, min_hours_off: min_hours.1 }
+  for hour in 0..hours_in_day {
+    if unit.switches_too_soon(hour) { unit.is_on[hour] = not unit.is_on[hour] }
+  }
+
+  unit
+}
+
+test "an operator who has only the page runs the plan, and is warned of each bad hour" (
+  drawn: [(Generator, (Short, Short)); 3],
+  forecast: [Forecast; hours_in_day],
+  grid_limit_kw: Kw,
+) {
+  names = ["A", "B", "C"]
+  units = List.filled_by(3, i => made_lawful(drawn[i].0, names[i], drawn[i].1))
+  page = page_for(Plan { ..campus(units), forecast, grid_limit_kw })
+  (orders, warnings) = page.cut_text("\nWarnings\n")
+  var is_on = names.map(name => listed(orders, "Running as the day begins: ").has(name))
+  expect is_on == units.map(unit => unit.carried.is_on)
+
+  var to_do = orders.lines().filter(line => line.contains(":00  ")).reversed()
+  for hour in 0..hours_in_day {
+    while to_do.last() is some(line) and line.starts_with(clock(hour)) {
+      words = line.words().list()
+      i = names.find(words[2]) else panic("it's one of the three")
+      expect words[1] == if is_on[i] { "STOP" } else { "START" }
+      is_on[i] = not is_on[i]
+      if is_on[i] {
+        expect words[5].replace(",", "").to_int() is some(load)
+          and units[i].min_kw <= load <= units[i].max_kw
+      }
+
+      _ = to_do.pop()
+    }
+
+    expect is_on == units.map(unit => unit.is_on[hour])
+
+    Forecast { demand_kw, solar_kw, .. } = forecast[hour]
+    running = units.filter(unit => unit.is_on[hour])
+    highs = running.map(unit => Int(unit.max_kw)) + [solar_kw, grid_limit_kw]
+    short = demand_kw - highs.sum()
+    unmet = short + (highs.max() else panic("there's the grid"))
+    over = running.sum(unit => Int(unit.min_kw)) + solar_kw - demand_kw
+    said = (warnings else "").lines().filter(line => line.starts_with(clock(hour)))
+    expect said.size == [short, unmet, over].count(amount => amount > 0)
+    for (amount, ending) in [(short, "short of demand."), (over, "over demand.")] {
+      if amount > 0 {
+        expect said.any(line => line.ends_with(" {amount.with_commas()} kW {ending}"))
+      }
+    }
+
+    if unmet > 0 and highs.sum() > 0 {
+      expect said.any(line => line.ends_with(" {unmet.with_commas()} kW unmet."))
+    }
+  }
+
+  expect to_do.is_empty()
+  expect is_on == names.map(name => listed(orders, "Running as it ends: ").has(name))
+}
+
+fn listed(page: Str, heading: Str) -> List<Text> {
+  line = page.lines().first_where(each => each.starts_with(heading)) else panic("it has that line")
+  line.trim_prefix(heading).split_text(", ").map(name => Text(name))
 }

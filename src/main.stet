@@ -16,6 +16,10 @@ import ./opening { open_day }
 import ./saving { autosave, export, save_changes }
 import ./view
 
+// The operators' page is only written by an export, which is refused if a minimum time is broken.
+claim never uses folder.save_instructions except [export]
+claim never uses files except [files.read, lock_folder, folder.save_plan, folder.save_instructions]
+
 // Plans which generators to run in each hour of a day. FOLDER keeps the plans.
 data Options {
   folder: cli.File,

@@ -2,7 +2,7 @@
 import extra/term_ui as ui
 import ./app { App }
 import ./folder { instructions_name, save_instructions, save_plan }
-import ./switching { TooSoon }
+import ./switching { TooSoon, keeps_all_minimums }
 
 const save_delay = 50ms
 const retry_interval = 2s
@@ -30,6 +30,9 @@ pub fn autosave(folder: Path, edit app: App) {
 pub fn export(folder: Path, edit app: App) {
   claim before save_instructions(_, _, page) { App.instructions returned page }
   claim before save_instructions(_, _, _) { save returned _ }
+  claim before save_instructions(_, dated, _) {
+    keeps_all_minimums(old app.draft.plan) and dated == old app.draft.plan.date
+  }
 
   page = app.instructions() catch TooSoon(breach) {
     app.go_to_breach(breach)

@@ -14,6 +14,12 @@ pub spec fn is_planned(plan: Plan, switch: Switch) -> Bool {
     and changes_to(plan.generators[switch.generator], switch.hour, switch.is_start)
 }
 
+pub spec fn keeps_all_minimums(plan: Plan) -> Bool {
+  every hour in 0..hours_in_day {
+    every generator in plan.generators { keeps_minimums(generator, hour) }
+  }
+}
+
 // Within an hour the starts come first, so that the new supply is there before the old is taken
 // away.
 spec fn comes_before(first: Switch, second: Switch) -> Bool {
@@ -31,10 +37,7 @@ spec fn is_in_order(found: [Switch]) -> Bool {
 
 // Returns the day's switches in order of time.
 pub fn switches(plan: Plan) -> List<Switch> {
-  claim succeeds == every hour in 0..hours_in_day {
-    every generator in plan.generators { keeps_minimums(generator, hour) }
-  }
-
+  claim succeeds == keeps_all_minimums(plan)
   claim if succeeds {
     every switch: Switch { result.has(switch) == is_planned(plan, switch) }
   }
