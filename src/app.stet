@@ -5,7 +5,7 @@ import ./draft { Draft }
 import ./form { Form, Refusal, Subject }
 import ./generator { Carried, Generator }
 import ./instructions { write_instructions }
-import ./plan { Plan }
+import ./plan { Plan, has_distinct_names, has_same_name }
 import ./switching { TooSoon }
 import ./wording
 
@@ -90,6 +90,23 @@ fn App.set_state(edit self, is_on: Bool) {
 // The generators whose carried hours aren't what the earlier plan hands over, each with what that
 // does. Either the earlier plan has changed since, or the user knows that it wasn't followed.
 pub fn App.carry_differences(self) -> List<(Size, Carried)> {
+  spec generators = @draft.plan.generators
+  claim every (i, carried) in result {
+    i < generators.size and carried != generators[i].carried and any earlier in @handed_over {
+      has_same_name(earlier, generators[i]) and earlier.carried == carried
+    }
+  }
+
+  claim if has_distinct_names(@handed_over) {
+    every i, generator in generators {
+      every earlier in @handed_over {
+        if has_same_name(earlier, generator) and earlier.carried != generator.carried {
+          result.has((i, earlier.carried))
+        }
+      }
+    }
+  }
+
   expected = Map.of(@handed_over, each => (unicode.name_key(each.name), each.carried))
   var differences = List<(Size, Carried)>()
   for i, generator in @draft.plan.generators {
@@ -101,9 +118,54 @@ pub fn App.carry_differences(self) -> List<(Size, Carried)> {
 }
 
 pub fn App.carry_over_again(edit self) {
+  spec before = old @draft.plan
+  claim @draft.plan == Plan { ..before, generators: @draft.plan.generators }
+  claim @draft.plan.generators.size == before.generators.size
+  claim every i, generator in @draft.plan.generators {
+    generator == Generator { ..before.generators[i], carried: generator.carried }
+  }
+
+  // A generator that the earlier plan has gets its hours, and any other keeps what was typed.
+  claim if has_distinct_names(@handed_over) {
+    every i, generator in before.generators {
+      every earlier in @handed_over {
+        if has_same_name(earlier, generator) {
+          @draft.plan.generators[i].carried == earlier.carried
+        }
+      }
+    }
+  }
+
+  claim every i, generator in before.generators {
+    @draft.plan.generators[i].carried == generator.carried
+      or any earlier in @handed_over { has_same_name(earlier, generator) }
+  }
+
   differences = @carry_differences()
-  @draft.change(plan => for (i, carried) in differences { plan.generators[i].carried = carried })
+  @draft.change(plan => set_carried(edit plan.generators, differences))
   @notice = "Carried over {differences.size.with_noun("generator", "generators")} again."
+}
+
+fn set_carried(edit generators: List<Generator>, changes: [(Size, Carried)]) {
+  claim generators.size == (old generators).size
+  claim every i, generator in generators {
+    generator == Generator { ..(old generators)[i], carried: generator.carried }
+  }
+
+  claim every i, generator in generators {
+    changes.has((i, generator.carried))
+      or (generator == (old generators)[i] and every change in changes { change.0 != i })
+  }
+
+  for done, (i, carried) in changes {
+    invariant every at, generator in generators {
+      changes[..done].has((at, generator.carried))
+        or (generator == (old generators)[at]
+          and every change in changes[..done] { change.0 != at })
+    }
+
+    generators[i].carried = carried
+  }
 }
 
 pub fn App.open_form(edit self, subject: Subject) { @form = Form(subject, @draft.plan) }

@@ -21,8 +21,20 @@ pub fn Plan.new(date: time.Date) -> Plan {
   Plan { date, grid_limit_kw: 0, forecast: [Forecast {}; hours_in_day], generators: [] }
 }
 
+pub spec fn has_same_name(a: Generator, b: Generator) -> Bool {
+  unicode.name_key(a.name) == unicode.name_key(b.name)
+}
+
+pub spec fn has_distinct_names(generators: [Generator]) -> Bool {
+  every j, later in generators {
+    every earlier in generators[..j] { not has_same_name(earlier, later) }
+  }
+}
+
 // Operators know a generator by its name, so two can't share one, even in different capitals.
 pub fn Plan.repeated_name(self) -> Name? {
+  claim (result is none) == has_distinct_names(@generators)
+
   var seen = Set<Text>()
   for generator in @generators {
     if not seen.add(unicode.name_key(generator.name)) { return generator.name }

@@ -221,3 +221,14 @@ test "a small screen keeps the whole cost and every row of the chart" {
   screen = desk.press("")
   expect screen.contains("Cost 4,480.00") and screen.contains("Covers any one loss")
 }
+
+test "carried hours are compared by name, whatever the order or the capitals" {
+  left_on = Carried { is_on: true, hours: 1 }
+  spare = Generator { ..diesel(""), name: "Spare" }
+  var desk = Desk(campus([spare, diesel(""), engine("")]))
+  desk.app.handed_over = [Generator { ..engine("", left_on), name: "ENGINE" }, diesel("")]
+  expect desk.press("").contains("The earlier plan leaves Engine on 1 h.")
+  expect not desk.press("c").contains("The earlier plan")
+  expect desk.app.draft.plan == campus([spare, diesel(""), engine("", left_on)])
+  expect desk.press("u").contains("The earlier plan leaves Engine on 1 h.")
+}
