@@ -2,7 +2,7 @@
 import io
 import json
 import time
-import ./plan { Plan }
+import ./plan { Plan, has_distinct_names }
 
 pub data BadPlan { date: time.Date, reason: Text }
 
@@ -29,6 +29,10 @@ fn plan_name(date: time.Date) -> Text { "{date}.json" }
 
 // Returns none if that day has no plan yet.
 pub fn load_plan(folder: Path, date: time.Date) -> Plan? {
+  claim if succeeds and result is some(plan) {
+    plan.date == date and has_distinct_names(plan.generators)
+  }
+
   saved = io.read("{folder}/{plan_name(date)}") catch io.Error { reason: :missing, .. } {
     return none
   }
@@ -47,8 +51,21 @@ pub fn load_plan(folder: Path, date: time.Date) -> Plan? {
 }
 
 pub fn load_latest_before(folder: Path, date: time.Date) -> Plan? {
+  claim if succeeds and result is some(plan) {
+    plan.date < date and has_distinct_names(plan.generators)
+  }
+
   dates = io.list_names(folder).filter_map(name => time.Date.parse(try name.strip_suffix(".json")))
-  load_plan(folder, try dates.filter(each => each < date).max())
+  load_plan(folder, try latest_before(dates, date))
+}
+
+fn latest_before(dates: [time.Date], date: time.Date) -> time.Date? {
+  claim (result is none) == every each in dates { each >= date }
+  claim if result is some(latest) {
+    dates.has(latest) and latest < date and every each in dates { each <= latest or each >= date }
+  }
+
+  dates.filter(each => each < date).max()
 }
 
 pub fn plan_text(plan: Plan) -> Text { json.pretty(json.encode(plan)) + "\n" }

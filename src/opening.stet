@@ -2,10 +2,26 @@
 import time
 import ./app { App }
 import ./folder { load_instructions, load_latest_before, load_plan }
-import ./plan { Plan }
+import ./plan { Plan, has_distinct_names }
 import ./wording
 
 pub fn open_day(folder: Path, date: time.Date) -> App {
+  claim if succeeds {
+    result.draft.plan.date == date and has_distinct_names(result.handed_over)
+  }
+
+  // A day that has a plan is never begun afresh, since that would be saved over it.
+  claim before begin(_, day) { day == date and last load_plan(_, date) returned none }
+  claim before resume(_, plan) {
+    last load_plan(_, date) returned some(saved) and plan == saved
+  }
+
+  claim if succeeds {
+    load_latest_before(_, date) called and every load_latest_before(_, _) returned found {
+      if found is some(earlier) { result.handed_over == earlier.continued_on(date).generators }
+    }
+  }
+
   var app = if load_plan(folder, date) is some(plan) {
     resume(folder, plan)
   } else {
@@ -18,6 +34,8 @@ pub fn open_day(folder: Path, date: time.Date) -> App {
 
 // The earlier plan is only for comparing with, so this one can be opened even if that's damaged.
 fn resume(folder: Path, plan: Plan) -> App {
+  claim result.draft.plan == plan
+
   var app = App(plan)
   earlier = load_latest_before(folder, plan.date) catch e {
     app.notice = "The hours carried over weren't checked: {e}"
@@ -29,6 +47,16 @@ fn resume(folder: Path, plan: Plan) -> App {
 }
 
 fn begin(folder: Path, date: time.Date) -> App {
+  claim if succeeds {
+    load_latest_before(_, date) returned _ and every load_latest_before(_, _) returned found {
+      if found is some(earlier) {
+        result.draft.plan == earlier.continued_on(date)
+      } else {
+        result.draft.plan.generators.is_empty()
+      }
+    }
+  }
+
   earlier = load_latest_before(folder, date) else {
     notice = "This is the first plan. Press g to say how much the grid can supply."
     return App { ..App(Plan(date)), notice }
