@@ -14,7 +14,7 @@ pub type Tab = plan | hours | generators | instructions
 // `row` is the position of the selected generator, or 0 if there are none.
 pub data App {
   draft: Draft,
-  saved: Plan,  // as it was opened, or last saved
+  saved_revision: Int = 0,  // the draft's, as it was opened or last saved
   save_problem: Text? = none,
   exported: Text? = none,             // what the file of instructions holds
   handed_over: List<Generator> = [],  // as the latest earlier plan leaves them
@@ -26,10 +26,11 @@ pub data App {
   notice: Text = "",  // shown until the next key
 }
 
-pub fn App.new(take plan: Plan) -> App { App { draft: Draft(plan), saved: plan } }
+pub fn App.new(take plan: Plan) -> App { App { draft: Draft(plan) } }
 
-// After a save has failed, the file may hold either version, so even an undo doesn't settle it.
-pub fn App.needs_saving(self) -> Bool { @save_problem is not none or @draft.plan != @saved }
+// This doesn't compare plans. After a save has failed or panicked, the file may hold either
+// version, so a change needs saving even once it's undone.
+pub fn App.needs_saving(self) -> Bool { @draft.revision != @saved_revision }
 
 pub fn App.instructions(self) -> Text { write_instructions(@draft.plan, @draft.sheet) }
 

@@ -6,10 +6,15 @@ import ./sheet { Sheet }
 pub type Draft {
   pub readonly plan: Plan,
   pub readonly sheet: Sheet,
+  pub readonly revision: Int = 0,  // counts the changes, including those made by undo and redo
   past: List<Frozen<Plan>> = [],
   undone: List<Frozen<Plan>> = [],
 }
   claim @sheet.is_for(@plan)
+  // Saving goes by the revision, so no change can get past it.
+  claim every method {
+    @revision > old @revision or (@revision == old @revision and @plan == old @plan)
+  }
 
 pub fn Draft.new(take plan: Plan) -> Draft {
   sheet = Sheet(plan)
@@ -43,5 +48,6 @@ pub fn Draft.redo(edit self) -> Bool {
 // Returns the plan that was there before.
 fn Draft.replace_plan(edit self, take plan: Plan) -> Frozen<Plan> {
   @sheet = Sheet(plan)
+  @revision += 1
   Frozen.of(replace(edit @plan, plan))
 }

@@ -294,3 +294,32 @@ test "a change that's still waiting to be saved survives a hangup" with scenario
     expect saved_friday() == campus([engine("###"), diesel("#")])
   })
 }
+
+// Either an export or the timer saves the change.
+fn change_and_undo(is_exported: Bool) -> HostProcess {
+  app = start_command(on_friday, has_terminal: true)
+  _ = becomes_true(5s, () => screen(app).contains("Engine"))
+  app.type_text(if is_exported { "j x" } else { "j " })
+  if not is_exported { wait(60ms) }
+  app.type_text("uq")
+  app
+}
+
+test "whatever fails, success means that an undo was saved too" with scenarios {
+  is_exported = each(false, true)
+  with_friday_planned(() => {
+    exit_code = simulate(() => change_and_undo(is_exported).wait_for_exit(10m))
+    is_undone = saved_friday() == campus([engine("###"), diesel("")])
+    expect is_undone or (exit_code != 0 and saved_friday() == campus([engine("###"), diesel("#")]))
+  })
+}
+
+test "an undo is saved after an export that failed once it had replaced the plan" with scenarios {
+  with_friday_planned(() => {
+    exit_code = simulate(replay: "error(Disk.close, 2, failed(other))", () => {
+      change_and_undo(is_exported: true).wait_for_exit(10m)
+    })
+
+    expect exit_code == 0 and saved_friday() == campus([engine("###"), diesel("")])
+  })
+}

@@ -8,12 +8,16 @@ const save_delay = 50ms
 const retry_interval = 2s
 
 pub fn save_changes(folder: Path, edit app: App) {
+  claim if succeeds and (old app).needs_saving() { save_plan returned _ }
+  claim before save_plan(_, plan) { plan == old app.draft.plan }
+  claim app.needs_saving() == fails
+
   if app.needs_saving() { save(folder, edit app) }
 }
 
 fn save(folder: Path, edit app: App) {
   save_plan(folder, app.draft.plan)
-  app.saved = app.draft.plan
+  app.saved_revision = app.draft.revision
   app.save_problem = none
 }
 
