@@ -13,7 +13,7 @@ import ./app { App }
 import ./folder { lock_folder, plan_text }
 import ./forecast_csv { read_forecast }
 import ./opening { open_day }
-import ./saving { autosave, export, save_changes }
+import ./saving { autosave, export, reread_export, save_changes }
 import ./view
 
 // The operators' page is only written by an export, which is refused if a minimum time is broken.
@@ -87,6 +87,16 @@ fn prepare(options: Options) -> App {
 
 fn complain(message: Str) -> u8 { io.report(1, "dayplan: {system.unquoted_line(message)}") }
 
+fn warn_of_stale_export(folder: Path, edit app: App) {
+  reread_export(folder, edit app) catch e {
+    return Log.line("dayplan: can't check the exported instructions: {e}")
+  }
+
+  if app.has_stale_export() {
+    Log.line("dayplan: the exported instructions are out of date")
+  }
+}
+
 fn main() -> u8 {
   options = cli.read<Options>("dayplan") catch e { return cli.report(e) }
   folder = options.folder.path()
@@ -101,10 +111,7 @@ fn main() -> u8 {
     return complain("can't save the plan, so it's printed above: {e}")
   }
 
-  if app.has_stale_export() {
-    Log.line("dayplan: the exported instructions are out of date")
-  }
-
+  warn_of_stale_export(folder, edit app)
   match ending {
     :quit => 0
     :interrupted => 130  // as a shell reports Ctrl-C

@@ -323,3 +323,31 @@ test "an undo is saved after an export that failed once it had replaced the plan
     expect exit_code == 0 and saved_friday() == campus([engine("###"), diesel("")])
   })
 }
+
+test "whatever fails, it doesn't end in silence with a page that isn't the plan's" with scenarios {
+  with_friday_planned(() => {
+    (exit_code, said) = simulate(() => {
+      app = start_command(on_friday, has_terminal: true)
+      app.type_text("j xuq")
+      (app.wait_for_exit(10m), app.stderr())
+    })
+
+    // If there's a page, it's from before the undo.
+    if exit_code == 0 and not said.contains("can't check the exported instructions") {
+      expect said.contains("out of date") == (read_file(friday_page) is not none)
+    }
+  })
+}
+
+test "an export that failed once it had replaced the page is still kept track of" with scenarios {
+  with_friday_planned(() => {
+    app = launch(on_friday, "Engine")
+    press(app, "j ", "Cost 4,160.00")
+    wait(1s)
+    simulate(replay: "error(Disk.close, 3, failed(other))", () => press(app, "x", "Not exported"))
+    expect read_file(friday_page) is not none and not screen(app).contains("out of date")
+    press(app, "u", "The exported instructions are out of date.")
+    quit(app)
+    expect app.stderr().contains("out of date")
+  })
+}

@@ -1,7 +1,7 @@
 // Keeps the folder up to date with what's on the screen.
 import extra/term_ui as ui
 import ./app { App }
-import ./folder { instructions_name, save_instructions, save_plan }
+import ./folder { instructions_name, load_instructions, save_instructions, save_plan }
 import ./switching { TooSoon, keeps_all_minimums }
 
 const save_delay = 50ms
@@ -50,6 +50,7 @@ pub fn export(folder: Path, edit app: App) {
     save_instructions(folder, date, page)
   } catch e {
     app.notice = "Not exported: {e}"
+    reread_export(folder, edit app) catch _ { app.notice.add(". Check the file before it's used.") }
     return
   }
 
@@ -57,4 +58,10 @@ pub fn export(folder: Path, edit app: App) {
   warnings = app.draft.sheet.problems(app.draft.plan).size
   app.notice =
     "Exported to {instructions_name(date)}, with {warnings.with_noun("warning", "warnings")}."
+}
+
+// An export can fail or panic after it has replaced the file, so only the file can say what it
+// holds.
+pub fn reread_export(folder: Path, edit app: App) {
+  app.exported = load_instructions(folder, app.draft.plan.date)
 }
