@@ -98,6 +98,9 @@ fn warn_of_stale_export(folder: Path, edit app: App) {
 }
 
 fn main() -> u8 {
+  // However the screen ends, there's a last try at saving.
+  claim after ui.run returned _ { save_changes called }
+
   options = cli.read<Options>("dayplan") catch e { return cli.report(e) }
   folder = options.folder.path()
   _lock = lock_folder(folder) catch e { return complain("{e}") }

@@ -351,3 +351,16 @@ test "an export that failed once it had replaced the page is still kept track of
     expect app.stderr().contains("out of date")
   })
 }
+
+test "a change that's still waiting to be saved survives the loss of the terminal" with scenarios {
+  with_friday_planned(() => {
+    app = launch(on_friday, "Engine")
+    app.type_text("j ")
+    wait(10ms)
+    expect saved_friday() == campus([engine("###"), diesel("")])
+    if each(false, true) { app.close_output() }
+    app.close_input()
+    expect app.wait_for_exit(10s) is not none
+    expect saved_friday() == campus([engine("###"), diesel("#")])
+  })
+}
