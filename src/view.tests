@@ -1,8 +1,10 @@
 // A Session runs the view with no terminal.
+import ./amounts { Hour, Kw, max_hours }
+import ./cover { Cover }
 import ./generator { Carried, Generator }
 import ./plan { Forecast, Plan }
 import ./samples { campus, diesel, engine, schedule }
-import ./sheet { Sheet }
+import ./sheet { HourResult, Sheet }
 
 const down = "\x1b[B"
 const right = "\x1b[C"
@@ -231,4 +233,55 @@ test "carried hours are compared by name, whatever the order or the capitals" {
   expect not desk.press("c").contains("The earlier plan")
   expect desk.app.draft.plan == campus([spare, diesel(""), engine("", left_on)])
   expect desk.press("u").contains("The earlier plan leaves Engine on 1 h.")
+}
+
+test "the screen has the sheet's own figures, and names the source that's lost" (
+  units: [Generator; 2],
+  forecast: Forecast,
+  grid_limit_kw: Kw,
+  hour: Hour,
+) {
+  var plan = campus([Generator { ..units[0], name: "A" }, Generator { ..units[1], name: "B" }])
+  plan.grid_limit_kw = grid_limit_kw
+  plan.forecast[hour] = forecast
+  var desk = Desk(plan, (160, 40))
+  screen = desk.press("l".repeat(hour))
+  sheet = Sheet(plan)
+  HourResult { balance, cost } = sheet.hours[hour]
+  Cover { spare, largest, largest_kw } = balance.cover
+  expect screen.contains("Cost {sheet.cost().total().text().with_commas()}")
+  expect screen.contains(
+    "Spare {spare.with_commas()} kW, largest source {largest_kw.with_commas()} kW, "
+      + "cost {cost.total().text().with_commas()}"
+  )
+  if largest_kw > 0 {
+    lost = ["A", "B", "solar", "the grid"][largest]
+    outcome = if spare < largest_kw { "unmet" } else { "to spare" }
+    amount = (spare - largest_kw).abs().with_commas()
+    expect screen.contains("       Losing {lost} would leave {amount} kW {outcome}.")
+  }
+
+  marks = screen.lines().first_where(line => line.starts_with("Covers")) else panic("it's drawn")
+  expect marks.char_list().filter(mark => mark is '✓' | '✗')
+    == sheet.hours.map(each => if each.balance.cover.is_covered() { '✓' } else { '✗' })
+}
+
+test "one problem of any kind, in any hour, is enough to take away \"No problems.\"" {
+  all_day = "#".repeat(hours_in_day)
+  var plan = campus([diesel(all_day), engine(all_day), Generator { ..engine(""), name: "Spare" }])
+  hour = each(0, 11, hours_in_day - 1)
+  tally = each("1 too soon", "1 h short, 1 h not covered", "1 h not covered", "1 h in surplus")
+  match tally {
+    "1 too soon" => {
+      plan.generators[2].min_hours_off = max_hours
+      for later in hour..hours_in_day { plan.generators[2].is_on[later] = true }
+    }
+    "1 h not covered" => plan.forecast[hour].demand_kw = 1501
+    "1 h in surplus" => plan.forecast[hour].demand_kw = 399
+    else => plan.forecast[hour].demand_kw = 2501
+  }
+
+  var desk = Desk(plan)
+  screen = desk.press("")
+  expect screen.lines().has("Problems: {tally}") and not screen.contains("No problems.")
 }
