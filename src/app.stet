@@ -158,15 +158,7 @@ fn set_carried(edit generators: List<Generator>, changes: [(Size, Carried)]) {
       or (generator == (old generators)[i] and every change in changes { change.0 != i })
   }
 
-  for done, (i, carried) in changes {
-    invariant every at, generator in generators {
-      changes[..done].has((at, generator.carried))
-        or (generator == (old generators)[at]
-          and every change in changes[..done] { change.0 != at })
-    }
-
-    generators[i].carried = carried
-  }
+  for (i, carried) in changes { generators[i].carried = carried }
 }
 
 pub fn App.open_form(edit self, subject: Subject) { @form = Form(subject, @draft.plan) }

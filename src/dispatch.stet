@@ -56,7 +56,10 @@ pub fn share_load(offers: [Offer], demand: Kw) -> Dispatch {
   var unmet = demand - least
   order = merit_order(offers)
   for rank, source in order {
+    // Every step keeps the loads within their ranges.
     invariant is_within_ranges(offers, outputs)
+
+    // It keeps them in order too, since a source is only raised once all before it are full.
     invariant is_cheapest_first(offers, outputs)
     invariant unmet == 0 or every i in order[..rank] { outputs[i] == offers[i].high }
 

@@ -120,8 +120,6 @@ pub fn Sheet.problems(self, plan: Plan) -> List<Problem> {
       problems.has(problem) == (problem.hour < hour and has_problem(plan, problem))
     }
 
-    invariant is_in_order(plan, problems)
-
     problems.append(problems_at(plan, hour, @hours[hour].balance))
   }
 

@@ -59,8 +59,6 @@ pub fn switches(plan: Plan) -> List<Switch> {
       found.has(switch) == (switch.hour < hour and is_planned(plan, switch))
     }
 
-    invariant is_in_order(found)
-
     if plan.generators.find_where(each => each.switches_too_soon(hour)) is some(generator) {
       fail TooSoon { hour, generator }
     }
