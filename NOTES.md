@@ -10,6 +10,11 @@
   surplus or a loss that can't be covered is, with warnings, since there may be no better plan.
 - **What about the two days a year when the clocks change?** Every plan has 24 hours, and the
   program warns as it opens such a day. A run across the skipped hour is really an hour shorter.
+- **Should an export be refused while carried hours differ from the earlier plan's?** It isn't, since
+  the manager may know better. So if she ignores the warning on the screen, the page can order a
+  switch that the earlier plan makes too soon, and the page doesn't say so.
+- **What if the earlier plan leaves a generator running that this day doesn't have?** Nothing is
+  said, and no stop is ordered. One that's renamed isn't compared with its old name's hours either.
 
 ## Rules that must always hold
 1. Each hour's supply, plus its shortfall, less its surplus, is exactly its demand, in whole
@@ -19,8 +24,12 @@
 4. An hour is called covered only if the campus could lose any one source and still meet demand.
 5. Nobody is told to stop a generator before its minimum running time, or to start one before its
    minimum resting time, counting the hours carried over from yesterday.
-6. The instructions have every start and stop in the plan, and no others.
+6. The instructions have every start and stop in the plan, once and in order, and no others. They
+   never ask for a load outside a generator's range.
 7. A change that I've made isn't lost without my being told.
+8. The day's cost is that of all its energy and all its starts, and nothing else.
+9. "No problems." means that every hour is met exactly and is covered, and that no minimum time is
+   broken.
 
 ## Other rules
 - The largest source is the one with the most capacity in that hour. The grid's is its limit, and
@@ -41,6 +50,8 @@
 - Within an hour, the instructions give starts before stops.
 - An export replaces that day's last one. If the plan no longer matches it, the file is left as it
   is, and the program says so on the screen and as it ends.
+- An export that fails may still have replaced the file. The program reads it again then and as it
+  ends, and says so if it can't.
 - A new day's file isn't written until something is changed, loaded or exported.
 - A save follows a change within a tenth of a second. If it fails, it's tried every two seconds, and
   a plan that's still unsaved at the end is printed, with exit code 1.
