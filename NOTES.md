@@ -10,9 +10,9 @@
   surplus or a loss that can't be covered is, with warnings, since there may be no better plan.
 - **What about the two days a year when the clocks change?** Every plan has 24 hours, and the
   program warns as it opens such a day. A run across the skipped hour is really an hour shorter.
-- **Should an export be refused while carried hours differ from the earlier plan's?** It isn't, since
-  the manager may know better. So if she ignores the warning on the screen, the page can order a
-  switch that the earlier plan makes too soon, and the page doesn't say so.
+- **Should an export be refused while carried hours differ from the earlier plan's?** It isn't,
+  since the manager may know better. So if she ignores the warning on the screen, the page can order
+  a switch that the earlier plan makes too soon, and the page doesn't say so.
 - **What if the earlier plan leaves a generator running that this day doesn't have?** Nothing is
   said, and no stop is ordered. One that's renamed isn't compared with its old name's hours either.
 

@@ -17,6 +17,11 @@ pub fn open_day(folder: Path, date: time.Date) -> App {
   }
 
   claim if succeeds {
+    (any begin(_, _) returned begun { result.draft.plan == begun.draft.plan })
+      or (any resume(_, _) returned resumed { result.draft.plan == resumed.draft.plan })
+  }
+
+  claim if succeeds {
     load_latest_before(_, date) called and every load_latest_before(_, _) returned found {
       if found is some(earlier) { result.handed_over == earlier.continued_on(date).generators }
     }

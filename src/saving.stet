@@ -8,9 +8,9 @@ const save_delay = 50ms
 const retry_interval = 2s
 
 pub fn save_changes(folder: Path, edit app: App) {
-  claim if succeeds and (old app).needs_saving() { save_plan returned _ }
+  claim if succeeds and old app.draft.revision != old app.saved_revision { save_plan returned _ }
   claim before save_plan(_, plan) { plan == old app.draft.plan }
-  claim app.needs_saving() == fails
+  claim (app.saved_revision == app.draft.revision) == succeeds
 
   if app.needs_saving() { save(folder, edit app) }
 }
