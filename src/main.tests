@@ -199,6 +199,7 @@ test "an export that fails says so" with scenarios {
 }
 
 const on_saturday = "plans --date 2027-01-09"
+const saturday_page = "plans/2027-01-09-instructions.txt"
 const end = "\x1b[F"
 
 test "a run that begins late on one day has to be finished on the next" with scenarios {
@@ -211,7 +212,7 @@ test "a run that begins late on one day has to be finished on the next" with sce
     press(saturday, "l x", "At 01:00, Engine stops after running 2 h of the 3 h it needs.")
     press(saturday, "ul {"L".repeat(21)}x", "Exported")
     quit(saturday)
-    expect read_file("plans/2027-01-09-instructions.txt") is some(page)
+    expect read_file(saturday_page) is some(page)
       and page.contains("Running as the day begins: Engine\n\n02:00  STOP  Engine\n\n")
   })
 }
@@ -230,6 +231,40 @@ test "a change to yesterday's plan is noticed, and can be carried over" with sce
     press(second, "c", "00:00  Engine stops after running 1 h of the 3 h it needs.")
     expect not screen(second).contains("The earlier plan")
     quit(second)
+  })
+}
+
+// Saturday starts the engine at 00:00, after what was a rest of 21 hours when it was planned.
+fn plan_saturday() {
+  saturday = launch(on_saturday, "Engine")
+  press(saturday, " LLx", "Exported")
+  quit(saturday)
+}
+
+test "the operators are told if yesterday's plan now leaves other hours" with scenarios {
+  with_friday_planned(() => {
+    plan_saturday()
+    write_file(friday_file, json.encode(campus([engine("#".repeat(23)), diesel("")])))
+    saturday = launch(on_saturday, "The earlier plan leaves Engine off 1 h.")
+    press(saturday, "x", "with 4 warnings.")
+    quit(saturday)
+    expect read_file(saturday_page) is some(page)
+      and page.contains(
+        "The earlier plan leaves Engine off 1 h, but this page takes it as off 21 h."
+      )
+  })
+}
+
+test "the operators are told if yesterday's plan can't be read" with scenarios {
+  with_friday_planned(() => {
+    plan_saturday()
+    write_file(friday_file, "?")
+    saturday = launch(on_saturday, "The hours carried over weren't checked")
+    press(saturday, "x", "with 4 warnings.")
+    expect screen(saturday).contains("The hours carried over weren't checked")
+    quit(saturday)
+    expect read_file(saturday_page) is some(page)
+      and page.contains("The hours carried over weren't checked")
   })
 }
 
