@@ -11,8 +11,8 @@
 - **What about the two days a year when the clocks change?** Every plan has 24 hours, and the
   program warns as it opens such a day. A run across the skipped hour is really an hour shorter.
 - **Should an export be refused while carried hours differ from the earlier plan's?** It isn't,
-  since the manager may know better. So if she ignores the warning on the screen, the page can order
-  a switch that the earlier plan makes too soon, and the page doesn't say so.
+  since the manager may know better. So the page can order a switch that the earlier plan makes too
+  soon, though it says at its top which generators to check.
 - **What if the earlier plan leaves a generator running that this day doesn't have?** Nothing is
   said, and no stop is ordered. One that's renamed isn't compared with its old name's hours either.
 
@@ -46,7 +46,8 @@
 - A new day, or a new generator, stays all day in the state that it's carried over in. Days with no
   plan count as hours in that state.
 - Carried hours can be typed over. While they differ from what the earlier plan leaves a generator
-  of that name, the screen says so, and an export uses the typed ones.
+  of that name, or that plan can't be read, the screen and the page say so. An export uses the typed
+  ones.
 - Within an hour, the instructions give starts before stops.
 - An export replaces that day's last one. If the plan no longer matches it, the file is left as it
   is, and the program says so on the screen and as it ends.

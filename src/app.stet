@@ -1,9 +1,9 @@
 // The state of the interface, and what the user can do to it. It knows nothing about the screen.
-import unicode
 import ./amounts { Hour, hours_in_day }
 import ./draft { Draft }
 import ./form { Form, Refusal, Subject }
 import ./generator { Carried, Generator }
+import ./handover { Doubt, Handover }
 import ./instructions { write_instructions }
 import ./plan { Plan, has_distinct_names, has_same_name }
 import ./switching { TooSoon }
@@ -16,8 +16,8 @@ pub data App {
   draft: Draft,
   saved_revision: Int = 0,  // the draft's, as it was opened or last saved
   save_problem: Text? = none,
-  exported: Text? = none,             // what the file of instructions holds
-  handed_over: List<Generator> = [],  // as the latest earlier plan leaves them
+  exported: Text? = none,  // what the file of instructions holds
+  handover: Handover = Handover {},
   tab: Tab = :plan,
   row: Size = 0,
   hour: Hour = 0,
@@ -32,7 +32,9 @@ pub fn App.new(take plan: Plan) -> App { App { draft: Draft(plan) } }
 // version, so a change needs saving even once it's undone.
 pub fn App.needs_saving(self) -> Bool { @draft.revision != @saved_revision }
 
-pub fn App.instructions(self) -> Text { write_instructions(@draft.plan, @draft.sheet) }
+pub fn App.doubts(self) -> List<Doubt> { @handover.doubts(@draft.plan) }
+
+pub fn App.instructions(self) -> Text { write_instructions(@draft.plan, @draft.sheet, @doubts()) }
 
 pub fn App.has_stale_export(self) -> Bool {
   exported = @exported else return false
@@ -88,36 +90,6 @@ fn App.set_state(edit self, is_on: Bool) {
   @draft.change(plan => plan.generators[row].is_on[hour] = is_on)
 }
 
-// The generators whose carried hours aren't what the earlier plan hands over, each with what that
-// does. Either the earlier plan has changed since, or the user knows that it wasn't followed.
-pub fn App.carry_differences(self) -> List<(Size, Carried)> {
-  spec generators = @draft.plan.generators
-  claim every (i, carried) in result {
-    i < generators.size and carried != generators[i].carried and any earlier in @handed_over {
-      has_same_name(earlier, generators[i]) and earlier.carried == carried
-    }
-  }
-
-  claim if has_distinct_names(@handed_over) {
-    every i, generator in generators {
-      every earlier in @handed_over {
-        if has_same_name(earlier, generator) and earlier.carried != generator.carried {
-          result.has((i, earlier.carried))
-        }
-      }
-    }
-  }
-
-  expected = Map.of(@handed_over, each => (unicode.name_key(each.name), each.carried))
-  var differences = List<(Size, Carried)>()
-  for i, generator in @draft.plan.generators {
-    carried = expected.get(unicode.name_key(generator.name)) else continue
-    if carried != generator.carried { differences.push((i, carried)) }
-  }
-
-  differences
-}
-
 pub fn App.carry_over_again(edit self) {
   spec before = old @draft.plan
   claim @draft.plan == Plan { ..before, generators: @draft.plan.generators }
@@ -127,9 +99,9 @@ pub fn App.carry_over_again(edit self) {
   }
 
   // A generator that the earlier plan has gets its hours, and any other keeps what was typed.
-  claim if has_distinct_names(@handed_over) {
+  claim if has_distinct_names(@handover.generators) {
     every i, generator in before.generators {
-      every earlier in @handed_over {
+      every earlier in @handover.generators {
         if has_same_name(earlier, generator) {
           @draft.plan.generators[i].carried == earlier.carried
         }
@@ -139,10 +111,10 @@ pub fn App.carry_over_again(edit self) {
 
   claim every i, generator in before.generators {
     @draft.plan.generators[i].carried == generator.carried
-      or any earlier in @handed_over { has_same_name(earlier, generator) }
+      or any earlier in @handover.generators { has_same_name(earlier, generator) }
   }
 
-  differences = @carry_differences()
+  differences = @handover.differences(@draft.plan)
   @draft.change(plan => set_carried(edit plan.generators, differences))
   @notice = "Carried over {differences.size.with_noun("generator", "generators")} again."
 }

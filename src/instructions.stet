@@ -3,18 +3,26 @@ import unicode
 import ./amounts { hours_in_day }
 import ./balance { balance_hour }
 import ./generator { Generator }
+import ./handover { Doubt }
 import ./plan { Plan }
 import ./sheet { Sheet }
 import ./switching { Switch, is_planned, keeps_all_minimums, switches }
 import ./wording { clock }
 
 // Fails if the plan breaks a minimum time.
-pub fn write_instructions(plan: Plan, sheet: Sheet) -> Text {
+pub fn write_instructions(plan: Plan, sheet: Sheet, doubts: [Doubt]) -> Text {
   proved require sheet.is_for(plan)
   claim succeeds == keeps_all_minimums(plan)
 
   rows = switch_rows(plan, sheet)
   var page = "Start and stop instructions for {wording.day(plan.date)}\n\n"
+
+  // These come first, since any order below them may be too soon.
+  if not doubts.is_empty() {
+    lines = doubts.map(doubt => doubt_text(plan, doubt))
+    page.add("Check before switching anything\n{lines.join("\n")}\n\n")
+  }
+
   page.add("Running as the day begins: {names_where(plan, each => each.carried.is_on)}\n\n")
   page.add(if rows.is_empty() { "No starts or stops.\n" } else { unicode.format_table(rows, []) })
   page.add("\nRunning as it ends: {names_where(plan, each => each.is_on[hours_in_day - 1])}\n")
@@ -26,6 +34,16 @@ pub fn write_instructions(plan: Plan, sheet: Sheet) -> Text {
   }
 
   page
+}
+
+fn doubt_text(plan: Plan, doubt: Doubt) -> Text {
+  match doubt {
+    :unchecked => "The hours carried over weren't checked, as the earlier plan couldn't be read."
+    :differs(row, left) => {
+      Generator { name, carried, .. } = plan.generators[row]
+      "{wording.left_as(name, left)}, but this page takes it as {wording.carried(carried)}."
+    }
+  }
 }
 
 // Whether a row of the page tells the operators to make this switch. A start's load is the one that

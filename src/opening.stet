@@ -2,12 +2,13 @@
 import time
 import ./app { App }
 import ./folder { load_instructions, load_latest_before, load_plan }
+import ./handover { Handover }
 import ./plan { Plan, has_distinct_names }
 import ./wording
 
 pub fn open_day(folder: Path, date: time.Date) -> App {
   claim if succeeds {
-    result.draft.plan.date == date and has_distinct_names(result.handed_over)
+    result.draft.plan.date == date and has_distinct_names(result.handover.generators)
   }
 
   // A day that has a plan is never begun afresh, since that would be saved over it.
@@ -23,9 +24,13 @@ pub fn open_day(folder: Path, date: time.Date) -> App {
 
   claim if succeeds {
     load_latest_before(_, date) called and every load_latest_before(_, _) returned found {
-      if found is some(earlier) { result.handed_over == earlier.continued_on(date).generators }
+      if found is some(earlier) {
+        result.handover.generators == earlier.continued_on(date).generators
+      }
     }
   }
+
+  claim if succeeds and load_latest_before failed _ { result.handover.failure is not none }
 
   var app = if load_plan(folder, date) is some(plan) {
     resume(folder, plan)
@@ -43,11 +48,14 @@ fn resume(folder: Path, plan: Plan) -> App {
 
   var app = App(plan)
   earlier = load_latest_before(folder, plan.date) catch e {
-    app.notice = "The hours carried over weren't checked: {e}"
+    app.handover.failure = "{e}"
     return app
   }
 
-  if earlier is some(found) { app.handed_over = found.continued_on(plan.date).generators }
+  if earlier is some(found) {
+    app.handover.generators = found.continued_on(plan.date).generators
+  }
+
   app
 }
 
@@ -73,5 +81,5 @@ fn begin(folder: Path, date: time.Date) -> App {
     notice.add(" Check that nothing has switched since.")
   }
 
-  App { ..App(plan), handed_over: plan.generators, notice }
+  App { ..App(plan), handover: Handover { generators: plan.generators }, notice }
 }

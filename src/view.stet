@@ -91,9 +91,13 @@ fn status_line(app: App) {
     warn("There's no demand yet. Press f to type it, or start with --forecast FILE.")
   }
 
-  if app.carry_differences().first() is some((i, carried)) {
+  if app.handover.failure is some(reason) {
+    warn("The hours carried over weren't checked: {reason}")
+  }
+
+  if app.handover.differences(app.draft.plan).first() is some((i, left)) {
     name = app.draft.plan.generators[i].name
-    warn("The earlier plan leaves {name} {wording.carried(carried)}. Press c to carry that over.")
+    warn("{wording.left_as(name, left)}. Press c to carry that over.")
   }
 
   if app.has_stale_export() { warn("The exported instructions are out of date.") }

@@ -228,7 +228,7 @@ test "carried hours are compared by name, whatever the order or the capitals" {
   left_on = Carried { is_on: true, hours: 1 }
   spare = Generator { ..diesel(""), name: "Spare" }
   var desk = Desk(campus([spare, diesel(""), engine("")]))
-  desk.app.handed_over = [Generator { ..engine("", left_on), name: "ENGINE" }, diesel("")]
+  desk.app.handover.generators = [Generator { ..engine("", left_on), name: "ENGINE" }, diesel("")]
   expect desk.press("").contains("The earlier plan leaves Engine on 1 h.")
   expect not desk.press("c").contains("The earlier plan")
   expect desk.app.draft.plan == campus([spare, diesel(""), engine("", left_on)])

@@ -19,6 +19,10 @@ pub fn carried(state: Carried) -> Text {
   "{if state.is_on { "on" } else { "off" }} {state.hours} h"
 }
 
+pub fn left_as(name: Str, left: Carried) -> Text {
+  "The earlier plan leaves {name} {carried(left)}"
+}
+
 pub fn source_name(plan: Plan, source: Source) -> Text {
   match source {
     :generator(i) => plan.generators[i].name
