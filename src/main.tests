@@ -268,6 +268,19 @@ test "the operators are told if yesterday's plan can't be read" with scenarios {
   })
 }
 
+test "a generator that yesterday leaves running can't drop out of sight" with scenarios {
+  keys = each("d", "eOther\r")  // It's removed, or renamed.
+  warning = "The earlier plan leaves Engine on 1 h, but this plan doesn't have it."
+  with_friday_planned(() => {
+    write_file(friday_file, json.encode(campus([engine(".".repeat(23) + "#"), diesel("")])))
+    saturday = launch(on_saturday, "Engine")
+    press(saturday, keys, warning)
+    press(saturday, "x", "Exported")
+    quit(saturday)
+    expect read_file(saturday_page) is some(page) and page.contains(warning)
+  })
+}
+
 test "a gap since the last plan is pointed out, and just looking saves nothing" with scenarios {
   with_friday_planned(() => {
     quit(launch("plans --date 2027-01-11", "Check that nothing has switched since."))
