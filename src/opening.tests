@@ -12,7 +12,7 @@ const names = ["A", "B", "C"]
 type Days = Int where 1 <= it <= 3
 
 // What the later plan has in place of one of Friday's generators.
-type Change = kept | other_state | other_hours(Carried)
+type Change = kept | other_state | other_hours(Carried) | removed | renamed
 
 type Unit { on_friday: Generator, change: Change }
 
@@ -31,22 +31,32 @@ fn left_after(generator: Generator, days: Days) -> Carried {
 fn Unit.carried(self, days: Days) -> Carried {
   left = left_after(@on_friday, days)
   match @change {
-    :kept => left
+    :kept | :removed | :renamed => left
     :other_state => Carried { ..left, is_on: not left.is_on }
     :other_hours(typed) => typed
   }
 }
 
-fn Unit.fits(self, days: Days) -> Bool { @carried(days) == left_after(@on_friday, days) }
+// Only a generator that's off, and free to start, can be forgotten.
+fn Unit.fits(self, days: Days) -> Bool {
+  left = left_after(@on_friday, days)
+  if @change is :removed | :renamed {
+    not left.is_on and left.hours >= @on_friday.min_hours_off
+  } else {
+    @carried(days) == left
+  }
+}
 
 // Returns the later date. That day has no switches, so it always has a page.
 fn save_both(units: [Unit; 3], days: Days) -> time.Date {
   save_plan(".", campus(List.filled_by(3, i => Generator { ..units[i].on_friday, name: names[i] })))
   var later = Plan(time.Date { ..friday, day: friday.day + days })
   for i, unit in reverse units {
+    if unit.change is :removed { continue }
+    name: Text = if unit.change is :renamed { "New {i}" } else { names[i] }
     carried = unit.carried(days)
     is_on = [carried.is_on; hours_in_day]
-    later.generators.push(Generator { ..unit.on_friday, name: names[i], carried, is_on })
+    later.generators.push(Generator { ..unit.on_friday, name, carried, is_on })
   }
 
   save_plan(".", later)
