@@ -13,8 +13,8 @@
 - **Should an export be refused while carried hours differ from the earlier plan's?** It isn't,
   since the manager may know better. So the page can order a switch that the earlier plan makes too
   soon, though it says at its top which generators to check.
-- **What if the earlier plan leaves a generator running that this day doesn't have?** Nothing is
-  said, and no stop is ordered. One that's renamed isn't compared with its old name's hours either.
+- **Should a running generator that this day doesn't have be stopped?** No stop is ordered, since it
+  may only have been renamed. The screen and the page say that it's missing.
 
 ## Rules that must always hold
 1. Each hour's supply, plus its shortfall, less its surplus, is exactly its demand, in whole
@@ -48,6 +48,8 @@
 - Carried hours can be typed over. While they differ from what the earlier plan leaves a generator
   of that name, or that plan can't be read, the screen and the page say so. An export uses the typed
   ones.
+- They also name a generator that this day doesn't have, if the earlier plan leaves it running or
+  with a rest to finish. So renaming a running one brings a warning for that day.
 - Within an hour, the instructions give starts before stops.
 - An export replaces that day's last one. If the plan no longer matches it, the file is left as it
   is, and the program says so on the screen and as it ends.

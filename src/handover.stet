@@ -1,14 +1,14 @@
 // Compares how a plan begins with how the plan before it ends. Minimum times are judged by a plan's
 // own carried hours, so they can only be relied on if the two agree.
 import unicode
-import ./generator { Carried, Generator }
+import ./generator { Carried, Generator, Name }
 import ./plan { Plan, has_distinct_names, has_same_name }
 
 // The generators as the latest earlier plan leaves them, or else why that plan couldn't be read.
 pub data Handover { generators: List<Generator> = [], failure: Text? = none }
 
 // `row` is a generator's position in the later plan, and `left` is what the earlier one leaves.
-pub type Doubt = unchecked | differs(row: Size, left: Carried)
+pub type Doubt = unchecked | differs(row: Size, left: Carried) | missing(name: Name, left: Carried)
 
 // The generators whose carried hours aren't what the earlier plan hands over, each with what that
 // does. Either the earlier plan has changed since, or the user knows that it wasn't followed.
@@ -40,17 +40,56 @@ pub fn Handover.differences(self, plan: Plan) -> List<(Size, Carried)> {
   differences
 }
 
+// The generators that the plan doesn't have, though they're left running or have a rest to finish.
+// One that was removed would never be stopped, and one that was renamed could be switched too soon.
+pub fn Handover.missing(self, plan: Plan) -> List<Generator> {
+  claim every earlier: Generator {
+    result.has(earlier)
+      == (@generators.has(earlier)
+        and (earlier.carried.is_on or earlier.carried.hours < earlier.min_hours_off)
+        and every later in plan.generators { not has_same_name(earlier, later) })
+  }
+
+  names = Set.of(plan.generators.map(each => unicode.name_key(each.name)))
+  @generators.filter(each => {
+    is_idle = not each.carried.is_on and each.carried.hours >= each.min_hours_off
+    not is_idle and not names.has(unicode.name_key(each.name))
+  })
+}
+
 // All that the manager and the operators have to check before they rely on the plan.
 pub fn Handover.doubts(self, plan: Plan) -> List<Doubt> {
   claim every doubt: Doubt {
     result.has(doubt) == match doubt {
       :unchecked => @failure is not none
       :differs(row, left) => @differences(plan).has((row, left))
+      :missing(name, left) => any each in @missing(plan) {
+        each.name == name and each.carried == left
+      }
+    }
+  }
+
+  // What the operators take a page with no doubts to mean: nothing that's left running or resting
+  // is forgotten, or given other hours.
+  claim if result.is_empty() and has_distinct_names(@generators) {
+    every earlier in @generators {
+      every later in plan.generators {
+        if has_same_name(earlier, later) { later.carried == earlier.carried }
+      }
+    }
+  }
+
+  claim if result.is_empty() {
+    every earlier in @generators {
+      if earlier.carried.is_on or earlier.carried.hours < earlier.min_hours_off {
+        any later in plan.generators { has_same_name(earlier, later) }
+      }
     }
   }
 
   var doubts = List<Doubt>()
   if @failure is not none { doubts.push(:unchecked) }
-  for (row, left) in @differences(plan) { doubts.push(:differs(row, left)) }
   doubts
+    + @differences(plan).map(((row, left)) => Doubt.differs(row, left))
+    + @missing(plan).map(each => Doubt.missing(each.name, each.carried))
 }

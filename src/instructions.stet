@@ -43,6 +43,7 @@ fn doubt_text(plan: Plan, doubt: Doubt) -> Text {
       Generator { name, carried, .. } = plan.generators[row]
       "{wording.left_as(name, left)}, but this page takes it as {wording.carried(carried)}."
     }
+    :missing(name, left) => wording.missing(name, left)
   }
 }
 

@@ -100,6 +100,10 @@ fn status_line(app: App) {
     warn("{wording.left_as(name, left)}. Press c to carry that over.")
   }
 
+  if app.handover.missing(app.draft.plan).first() is some(generator) {
+    warn(wording.missing(generator.name, generator.carried))
+  }
+
   if app.has_stale_export() { warn("The exported instructions are out of date.") }
 
   if not app.notice.is_empty() { warn(app.notice) }

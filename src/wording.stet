@@ -23,6 +23,10 @@ pub fn left_as(name: Str, left: Carried) -> Text {
   "The earlier plan leaves {name} {carried(left)}"
 }
 
+pub fn missing(name: Str, left: Carried) -> Text {
+  "{left_as(name, left)}, but this plan doesn't have it."
+}
+
 pub fn source_name(plan: Plan, source: Source) -> Text {
   match source {
     :generator(i) => plan.generators[i].name
