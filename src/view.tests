@@ -235,6 +235,15 @@ test "carried hours are compared by name, whatever the order or the capitals" {
   expect desk.press("u").contains("The earlier plan leaves Engine on 1 h.")
 }
 
+test "hours that were typed on purpose don't hide a later generator's warning" {
+  var desk = Desk(campus([engine(""), diesel("")]))
+  desk.app.handover.generators = [
+    engine("", Carried { is_on: false, hours: 11 }),
+    Generator { ..diesel(""), carried: Carried { is_on: true, hours: 1 } },
+  ]
+  expect desk.press("").contains("The earlier plan leaves Diesel on 1 h.")
+}
+
 test "the screen has the sheet's own figures, and names the source that's lost" (
   units: [Generator; 2],
   forecast: Forecast,
