@@ -1,9 +1,11 @@
 // These tests save two days that may not fit together, and read what people are then told.
 import system { FakeDisk }
+import extra/term_ui as ui
 import ./amounts { hours_in_day, max_hours }
 import ./folder { save_plan }
 import ./generator { Carried, Generator }
 import ./samples { campus, friday }
+import ./view
 
 with Fs, Disk, FileInfo, FileControl = FakeDisk.new()
 
@@ -75,4 +77,20 @@ test "the page names just the generators that it doesn't take as they were left"
   }
 
   expect page.contains("earlier plan") == units.any(unit => not unit.fits(days))
+}
+
+fn screen(take app: App) -> Text {
+  var shown = app, session = ui.Session.new((80, 24))
+  session
+    .render((edit provider) => with ui.View = edit provider { _ = view.show(edit shown) })
+    .text()
+}
+
+test "every screen names them too" (units: [Unit; 3], days: Days, tab: app.Tab) {
+  run_as_written()
+  shown = screen(App { ..open_day(".", save_both(units, days)), tab })
+  for i, unit in units {
+    left = wording.carried(left_after(unit.on_friday, days))
+    expect shown.contains("leaves {names[i]} {left}") == not unit.fits(days)
+  }
 }
