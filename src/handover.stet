@@ -8,7 +8,10 @@ import ./plan { Plan, has_distinct_names, has_same_name }
 pub data Handover { generators: List<Generator> = [], failure: Text? = none }
 
 // `row` is a generator's position in the later plan, and `left` is what the earlier one leaves.
-pub type Doubt = unchecked | differs(row: Size, left: Carried) | missing(name: Name, left: Carried)
+pub type Doubt =
+  | unchecked(reason: Text)
+  | differs(row: Size, left: Carried)
+  | missing(name: Name, left: Carried)
 
 // The generators whose carried hours aren't what the earlier plan hands over, each with what that
 // does. Either the earlier plan has changed since, or the user knows that it wasn't followed.
@@ -42,7 +45,7 @@ pub fn Handover.differences(self, plan: Plan) -> List<(Size, Carried)> {
 
 // The generators that the plan doesn't have, though they're left running or have a rest to finish.
 // One that was removed would never be stopped, and one that was renamed could be switched too soon.
-pub fn Handover.missing(self, plan: Plan) -> List<Generator> {
+fn Handover.missing(self, plan: Plan) -> List<Generator> {
   claim every earlier: Generator {
     result.has(earlier)
       == (@generators.has(earlier)
@@ -61,7 +64,7 @@ pub fn Handover.missing(self, plan: Plan) -> List<Generator> {
 pub fn Handover.doubts(self, plan: Plan) -> List<Doubt> {
   claim every doubt: Doubt {
     result.has(doubt) == match doubt {
-      :unchecked => @failure is not none
+      :unchecked(reason) => @failure == reason
       :differs(row, left) => @differences(plan).has((row, left))
       :missing(name, left) => any each in @missing(plan) {
         each.name == name and each.carried == left
@@ -88,7 +91,7 @@ pub fn Handover.doubts(self, plan: Plan) -> List<Doubt> {
   }
 
   var doubts = List<Doubt>()
-  if @failure is not none { doubts.push(:unchecked) }
+  if @failure is some(reason) { doubts.push(:unchecked(reason)) }
   doubts
     + @differences(plan).map(((row, left)) => Doubt.differs(row, left))
     + @missing(plan).map(each => Doubt.missing(each.name, each.carried))

@@ -38,7 +38,7 @@ pub fn write_instructions(plan: Plan, sheet: Sheet, doubts: [Doubt]) -> Text {
 
 fn doubt_text(plan: Plan, doubt: Doubt) -> Text {
   match doubt {
-    :unchecked => "The hours carried over weren't checked, as the earlier plan couldn't be read."
+    :unchecked(_) => "The hours carried over weren't checked, as the earlier plan couldn't be read."
     :differs(row, left) => {
       Generator { name, carried, .. } = plan.generators[row]
       "{wording.left_as(name, left)}, but this page takes it as {wording.carried(carried)}."

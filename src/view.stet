@@ -4,6 +4,7 @@ import extra/tui { Key, Mods, Style }
 import ./amounts { hours_in_day }
 import ./app { App, Tab }
 import ./form_view { show_form }
+import ./handover { Doubt }
 import ./help { show_help }
 import ./plan_view { show_plan }
 import ./switching { TooSoon }
@@ -91,23 +92,33 @@ fn status_line(app: App) {
     warn("There's no demand yet. Press f to type it, or start with --forecast FILE.")
   }
 
-  if app.handover.failure is some(reason) {
-    warn("The hours carried over weren't checked: {reason}")
-  }
-
-  if app.handover.differences(app.draft.plan).first() is some((i, left)) {
-    name = app.draft.plan.generators[i].name
-    warn("{wording.left_as(name, left)}. Press c to carry that over.")
-  }
-
-  if app.handover.missing(app.draft.plan).first() is some(generator) {
-    warn(wording.missing(generator.name, generator.carried))
-  }
-
+  show_doubts(app)
   if app.has_stale_export() { warn("The exported instructions are out of date.") }
 
   if not app.notice.is_empty() { warn(app.notice) }
   ui.label("{key_hints(app.tab)}  x export  ? help  q quit", style: Style { dim: true })
+}
+
+// Any more would crowd the chart off a small screen.
+const max_doubts_shown = 3
+
+fn show_doubts(app: App) {
+  doubts = app.doubts()
+  for doubt in doubts.first_items(max_doubts_shown) { warn(doubt_text(app, doubt)) }
+  if doubts.size > max_doubts_shown {
+    warn("The instructions list {doubts.size - max_doubts_shown} more to check.")
+  }
+}
+
+fn doubt_text(app: App, doubt: Doubt) -> Text {
+  match doubt {
+    :unchecked(reason) => "The hours carried over weren't checked: {reason}"
+    :differs(row, left) => {
+      name = app.draft.plan.generators[row].name
+      "{wording.left_as(name, left)}. Press c to carry that over."
+    }
+    :missing(name, left) => wording.missing(name, left)
+  }
 }
 
 fn warn(message: Str) { ui.text(message, style: Style { color: :yellow }) }

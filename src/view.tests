@@ -244,6 +244,17 @@ test "hours that were typed on purpose don't hide a later generator's warning" {
   expect desk.press("").contains("The earlier plan leaves Diesel on 1 h.")
 }
 
+test "a long list of doubts is counted, and leaves room for the chart" {
+  var desk = Desk(campus([]))
+  left_on = engine("", Carried { is_on: true, hours: 1 })
+  desk.app.handover.generators =
+    List.filled_by(40, i => Generator { ..left_on, name: "Unit {i + 1}" })
+  screen = desk.press("")
+  expect screen.contains("leaves Unit 3 on") and screen.contains("list 37 more to check.")
+  expect screen.contains("Covers any one loss")
+  expect desk.press("4{down.repeat(30)}").contains("leaves Unit 40 on 1 h")
+}
+
 test "the screen has the sheet's own figures, and names the source that's lost" (
   units: [Generator; 2],
   forecast: Forecast,
