@@ -281,6 +281,18 @@ test "a generator that yesterday leaves running can't drop out of sight" with sc
   })
 }
 
+test "a change that upsets the next day's plan is pointed out as it's made" with scenarios {
+  warning = "The plan for Sat 2027-01-09 doesn't begin as this one ends."
+  with_friday_planned(() => {
+    plan_saturday()
+    friday = launch(on_friday, "Engine")
+    expect not screen(friday).contains("The plan for")
+    press(friday, "{end} ", warning)
+    quit(friday)
+    expect friday.stderr().contains(warning)
+  })
+}
+
 test "a gap since the last plan is pointed out, and just looking saves nothing" with scenarios {
   with_friday_planned(() => {
     quit(launch("plans --date 2027-01-11", "Check that nothing has switched since."))
