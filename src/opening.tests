@@ -94,3 +94,11 @@ test "every screen names them too" (units: [Unit; 3], days: Days, tab: app.Tab) 
     expect shown.contains("leaves {names[i]} {left}") == not unit.fits(days)
   }
 }
+
+test "the earlier day says so too, exactly when the two don't fit" (units: [Unit; 3], days: Days) {
+  run_as_written()
+  later = save_both(units, days)
+  save_plan(".", Plan(time.Date { ..later, month: 2 }))  // It's only the next plan that counts.
+  expect screen(open_day(".", friday)).contains("The plan for {wording.day(later)} doesn't begin")
+    == units.any(unit => not unit.fits(days))
+}
