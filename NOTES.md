@@ -30,6 +30,7 @@
 8. The day's cost is that of all its energy and all its starts, and nothing else.
 9. "No problems." means that every hour is met exactly and is covered, and that no minimum time is
    broken.
+10. If one day's plan doesn't begin as the one before it ends, I'm told, whichever of them is open.
 
 ## Other rules
 - The largest source is the one with the most capacity in that hour. The grid's is its limit, and
@@ -50,6 +51,8 @@
   ones.
 - They also name a generator that this day doesn't have, if the earlier plan leaves it running or
   with a rest to finish. So renaming a running one brings a warning for that day.
+- While the next plan in the folder doesn't begin as this one ends, the program says so on the
+  screen and as it ends. That plan and its page are left as they are until she opens it.
 - Within an hour, the instructions give starts before stops.
 - An export replaces that day's last one. If the plan no longer matches it, the file is left as it
   is, and the program says so on the screen and as it ends.

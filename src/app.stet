@@ -1,4 +1,5 @@
 // The state of the interface, and what the user can do to it. It knows nothing about the screen.
+import time
 import ./amounts { Hour, hours_in_day }
 import ./draft { Draft }
 import ./form { Form, Refusal, Subject }
@@ -18,6 +19,7 @@ pub data App {
   save_problem: Text? = none,
   exported: Text? = none,  // what the file of instructions holds
   handover: Handover = Handover {},
+  next_plan: Plan? = none,  // the first that's later than this one
   tab: Tab = :plan,
   row: Size = 0,
   hour: Hour = 0,
@@ -33,6 +35,14 @@ pub fn App.new(take plan: Plan) -> App { App { draft: Draft(plan) } }
 pub fn App.needs_saving(self) -> Bool { @draft.revision != @saved_revision }
 
 pub fn App.doubts(self) -> List<Doubt> { @handover.doubts(@draft.plan) }
+
+// The date of the next plan, if that doesn't begin as this one now ends. Its page may already be
+// with the operators.
+pub fn App.upset_day(self) -> time.Date? {
+  next = try @next_plan
+  handover = Handover { generators: @draft.plan.continued_on(next.date).generators }
+  if handover.doubts(next).is_empty() { none } else { next.date }
+}
 
 pub fn App.instructions(self) -> Text { write_instructions(@draft.plan, @draft.sheet, @doubts()) }
 

@@ -55,8 +55,17 @@ pub fn load_latest_before(folder: Path, date: time.Date) -> Plan? {
     plan.date < date and has_distinct_names(plan.generators)
   }
 
-  dates = io.list_names(folder).filter_map(name => time.Date.parse(try name.strip_suffix(".json")))
-  load_plan(folder, try latest_before(dates, date))
+  load_plan(folder, try latest_before(planned_dates(folder), date))
+}
+
+pub fn load_first_after(folder: Path, date: time.Date) -> Plan? {
+  claim if succeeds and result is some(plan) { plan.date > date }
+
+  load_plan(folder, try planned_dates(folder).filter(each => each > date).min())
+}
+
+fn planned_dates(folder: Path) -> List<time.Date> {
+  io.list_names(folder).filter_map(name => time.Date.parse(try name.strip_suffix(".json")))
 }
 
 fn latest_before(dates: [time.Date], date: time.Date) -> time.Date? {

@@ -15,6 +15,7 @@ import ./forecast_csv { read_forecast }
 import ./opening { open_day }
 import ./saving { autosave, export, reread_export, save_changes }
 import ./view
+import ./wording
 
 // The operators' page is only written by an export, which is refused if a minimum time is broken.
 claim never uses folder.save_instructions except [export]
@@ -115,6 +116,10 @@ fn main() -> u8 {
   }
 
   warn_of_stale_export(folder, edit app)
+  if app.upset_day() is some(date) {
+    Log.line("dayplan: {system.unquoted_line(wording.upset_day(date))}")
+  }
+
   match ending {
     :quit => 0
     :interrupted => 130  // as a shell reports Ctrl-C

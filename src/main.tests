@@ -293,6 +293,13 @@ test "a change that upsets the next day's plan is pointed out as it's made" with
   })
 }
 
+test "a damaged later plan is pointed out, and doesn't keep a day from opening" with scenarios {
+  with_friday_planned(() => {
+    write_file("plans/2027-01-09.json", "?")
+    quit(launch(on_friday, "The next plan wasn't checked: 2027-01-09.json isn't a valid plan"))
+  })
+}
+
 test "a gap since the last plan is pointed out, and just looking saves nothing" with scenarios {
   with_friday_planned(() => {
     quit(launch("plans --date 2027-01-11", "Check that nothing has switched since."))

@@ -1,7 +1,7 @@
 // Gathers what the folder knows about a day, as the program starts.
 import time
 import ./app { App }
-import ./folder { load_instructions, load_latest_before, load_plan }
+import ./folder { load_first_after, load_instructions, load_latest_before, load_plan }
 import ./handover { Handover }
 import ./plan { Plan, has_distinct_names }
 import ./wording
@@ -39,6 +39,11 @@ pub fn open_day(folder: Path, date: time.Date) -> App {
   }
 
   app.exported = load_instructions(folder, date)
+  app.next_plan = load_first_after(folder, date) catch e {
+    app.notice = "The next plan wasn't checked: {e}. {app.notice}"
+    none
+  }
+
   app
 }
 

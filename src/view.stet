@@ -93,6 +93,7 @@ fn status_line(app: App) {
   }
 
   show_doubts(app)
+  if app.upset_day() is some(date) { warn(wording.upset_day(date)) }
   if app.has_stale_export() { warn("The exported instructions are out of date.") }
 
   if not app.notice.is_empty() { warn(app.notice) }

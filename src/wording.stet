@@ -27,6 +27,10 @@ pub fn missing(name: Str, left: Carried) -> Text {
   "{left_as(name, left)}, but this plan doesn't have it."
 }
 
+pub fn upset_day(date: time.Date) -> Text {
+  "The plan for {day(date)} doesn't begin as this one ends. Open it to check."
+}
+
 pub fn source_name(plan: Plan, source: Source) -> Text {
   match source {
     :generator(i) => plan.generators[i].name
