@@ -1,3 +1,4 @@
+import file_details
 import system { FakeDisk }
 import ./samples { campus, diesel, engine, friday }
 
@@ -18,6 +19,15 @@ test "the latest earlier plan is found among other files" {
   for day in [2, 5, 8, 9] { save_plan("plans", Plan(time.Date { ..friday, day })) }
   expect load_latest_before("plans", friday)?.date == time.Date { ..friday, day: 5 }
   expect load_latest_before("plans", time.Date { ..friday, day: 2 }) is none
+}
+
+test "a plan whose link is broken isn't taken for no plan" {
+  file_details.make_symlink("archive/2027-01-08.json", "2027-01-08.json")
+  if each(false, true) {
+    expect load_plan(".", friday) fails _
+  } else {
+    expect load_latest_before(".", time.Date { ..friday, day: 9 }) fails _
+  }
 }
 
 test "a file that was edited into nonsense is refused, with the reason" {
