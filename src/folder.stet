@@ -33,6 +33,11 @@ pub fn load_plan(folder: Path, date: time.Date) -> Plan? {
     plan.date == date and has_distinct_names(plan.generators)
   }
 
+  // A file that's there but can't be read, for whatever reason, is never taken for no plan.
+  claim if succeeds and result is none {
+    any io.list_names returned names { not names.has(plan_name(date)) }
+  }
+
   saved = io.read("{folder}/{plan_name(date)}") catch io.Error { reason: :missing, .. } {
     return none
   }
@@ -55,11 +60,22 @@ pub fn load_latest_before(folder: Path, date: time.Date) -> Plan? {
     plan.date < date and has_distinct_names(plan.generators)
   }
 
+  claim if succeeds {
+    any planned_dates returned dates { result?.date == latest_before(dates, date) }
+  }
+
   load_plan(folder, try latest_before(planned_dates(folder), date))
 }
 
 pub fn load_first_after(folder: Path, date: time.Date) -> Plan? {
   claim if succeeds and result is some(plan) { plan.date > date }
+  claim if succeeds {
+    any planned_dates returned dates {
+      every each in dates {
+        if each > date { result is some(plan) and plan.date <= each }
+      }
+    }
+  }
 
   load_plan(folder, try planned_dates(folder).filter(each => each > date).min())
 }
