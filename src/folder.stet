@@ -38,10 +38,15 @@ pub fn load_plan(folder: Path, date: time.Date) -> Plan? {
     any io.list_names returned names { not names.has(plan_name(date)) }
   }
 
-  saved = io.read("{folder}/{plan_name(date)}") catch io.Error { reason: :missing, .. } {
-    return none
+  read_plan(folder, date) catch io.Error(e) {
+    // A broken link is missing too, but it's listed.
+    if e.reason is :missing and not io.list_names(folder).has(plan_name(date)) { return none }
+    fail e
   }
+}
 
+fn read_plan(folder: Path, date: time.Date) -> Plan {
+  saved = io.read("{folder}/{plan_name(date)}")
   plan = json.decode_saved<Plan>(saved) catch e {
     fail BadPlan { date, reason: if e.path.is_empty() { e.reason } else { "{e.path} {e.reason}" } }
   }
@@ -64,7 +69,7 @@ pub fn load_latest_before(folder: Path, date: time.Date) -> Plan? {
     any planned_dates returned dates { result?.date == latest_before(dates, date) }
   }
 
-  load_plan(folder, try latest_before(planned_dates(folder), date))
+  read_plan(folder, try latest_before(planned_dates(folder), date))
 }
 
 pub fn load_first_after(folder: Path, date: time.Date) -> Plan? {
@@ -77,7 +82,7 @@ pub fn load_first_after(folder: Path, date: time.Date) -> Plan? {
     }
   }
 
-  load_plan(folder, try planned_dates(folder).filter(each => each > date).min())
+  read_plan(folder, try planned_dates(folder).filter(each => each > date).min())
 }
 
 fn planned_dates(folder: Path) -> List<time.Date> {
