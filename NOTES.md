@@ -15,6 +15,9 @@
   soon, though it says at its top which generators to check.
 - **Should a running generator that this day doesn't have be stopped?** No stop is ordered, since it
   may only have been renamed. The screen and the page say that it's missing.
+- **Should a plan's file be refused if it leaves out a figure of the forecast?** That figure is read
+  as 0, so an hour whose demand was deleted by hand looks covered. The program never leaves one out,
+  but refusing them would shut out any files that were written that way by something else.
 
 ## Rules that must always hold
 1. Each hour's supply, plus its shortfall, less its surplus, is exactly its demand, in whole

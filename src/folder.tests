@@ -48,3 +48,19 @@ test "a file that was edited into nonsense is refused, with the reason" {
 
   expect false
 }
+
+test "a file that has lost a line is refused, unless that was a figure of its forecast" {
+  run_as_written()
+  var lines = plan_text(campus([engine("###")])).lines().map(each => Text(each))
+  at = each(1..lines.size)
+  lost = lines.remove(at)
+  if not lost.ends_with(",") { lines[at - 1] = lines[at - 1].trim_suffix(",") }
+  io.save("2027-01-08.json", lines.join("\n"))
+  if ["demand_kw", "solar_kw", "price"].any(figure => lost.contains(figure)) {
+    expect load_plan(".", friday) is some(plan)
+      and plan.forecast.count(hour => hour.demand_kw == 0 or hour.solar_kw == 0 or hour.price == 0)
+        == 1
+  } else {
+    expect load_plan(".", friday) fails BadPlan { .. }
+  }
+}
