@@ -4,7 +4,7 @@ import ./amounts {
   Hour, Hours, Kw, Money, PerKwh, Price, RunningCost, StartCost, hours_in_day, max_hours, max_kw,
 }
 import ./generator { Carried, Generator, Name }
-import ./plan { Forecast, Plan }
+import ./plan { Forecast, Plan, has_distinct_names }
 
 pub type Subject = new_generator | generator(Size) | forecast(Hour) | grid
 
@@ -74,6 +74,9 @@ fn generator_values(generator: Generator) -> List<(Field, Text)> {
 
 // Puts the form's values in the plan. After a Refusal, the plan has to be thrown away.
 pub fn Form.apply(self, edit plan: Plan) {
+  // A plan with two of one name would be saved, and then refused when it was opened.
+  claim if succeeds { has_distinct_names(plan.generators) }
+
   match @subject {
     :new_generator => plan.generators.push(@read_generator())
     :generator(i) => {

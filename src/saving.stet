@@ -33,7 +33,12 @@ pub fn autosave(folder: Path, edit app: App) {
 // The plan is saved first, even if it's unchanged, since the next day is carried over from it.
 pub fn export(folder: Path, edit app: App) {
   claim before save_instructions(_, _, page) { App.instructions returned page }
-  claim before save_instructions(_, _, _) { save returned _ }
+  claim before save_instructions(_, _, _) {
+    any save_plan(_, plan) returned _ { plan == old app.draft.plan }
+  }
+
+  // A plan that keeps its minimum times is always written, unless it couldn't be saved.
+  claim if keeps_all_minimums(old app.draft.plan) { save_instructions called or save_plan failed _ }
   claim before save_instructions(_, dated, _) {
     keeps_all_minimums(old app.draft.plan) and dated == old app.draft.plan.date
   }
