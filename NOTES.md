@@ -9,12 +9,18 @@
 - **Should a risky plan be exported?** One that breaks a minimum time isn't. One with a shortfall, a
   surplus or a loss that can't be covered is, with warnings, since there may be no better plan.
 - **What about the two days a year when the clocks change?** Every plan has 24 hours, and the
-  program warns as it opens such a day. A run across the skipped hour is really an hour shorter.
+  program warns as it opens such a day, but the page doesn't. A run across the skipped hour is
+  really an hour shorter, so a start at 01:00 and a stop at 03:00 pass a minimum of 2 hours.
+- **Do the operators need each hour's loads?** The page gives a load only at a start. It never says
+  to raise or lower one, though the cost assumes that they follow the sheet.
 - **Should an export be refused while carried hours differ from the earlier plan's?** It isn't,
   since the manager may know better. So the page can order a switch that the earlier plan makes too
   soon, though it says at its top which generators to check.
 - **Should a running generator that this day doesn't have be stopped?** No stop is ordered, since it
   may only have been renamed. The screen and the page say that it's missing.
+- **How alike may two names be?** They may differ only by a second space or an invisible character.
+  And at 80 columns the chart shows 12 characters, so "Standby diesel 1" and "Standby diesel 2" look
+  the same there, though the page has them in full.
 - **Should a plan's file be refused if it leaves out a figure of the forecast?** That figure is read
   as 0, so an hour whose demand was deleted by hand looks covered. The program never leaves one out,
   but refusing them would shut out any files that were written that way by something else.
@@ -52,10 +58,11 @@
 - Carried hours can be typed over. While they differ from what the earlier plan leaves a generator
   of that name, or that plan can't be read, the screen and the page say so. An export uses the typed
   ones.
-- They also name a generator that this day doesn't have, if the earlier plan leaves it running or
-  with a rest to finish. So renaming a running one brings a warning for that day.
+- The screen and the page also name a generator that this day doesn't have, if the earlier plan
+  leaves it running or with a rest to finish. So renaming a running one brings a warning that day.
+- The screen names three such doubts, and counts the rest. The page begins with them all.
 - While the next plan in the folder doesn't begin as this one ends, the program says so on the
-  screen and as it ends. That plan and its page are left as they are until she opens it.
+  screen and as it ends. That plan and its page are left as they are until that day is opened.
 - Within an hour, the instructions give starts before stops.
 - An export replaces that day's last one. If the plan no longer matches it, the file is left as it
   is, and the program says so on the screen and as it ends.
@@ -65,7 +72,8 @@
 - A save follows a change within a tenth of a second. If it fails, it's tried every two seconds, and
   a plan that's still unsaved at the end is printed, with exit code 1.
 - One copy of the program at a time can have a folder open.
-- A damaged plan or forecast is refused, and nothing is changed.
+- A damaged plan or forecast is refused, and nothing is changed. A broken link counts as damaged. A
+  day that has a plan still opens, with a warning, if the plan before or after it is damaged.
 - Generators' names have to differ by more than their capitals.
 - Power is 0 to 999,999 kW, times are 0 to 99,999 hours, and a start costs up to 999,999,999.99.
   Costs per kilowatt-hour have four places and go up to 9,999.9999. Only the grid's can be negative.
