@@ -431,3 +431,92 @@ test "a change that's still waiting to be saved survives the loss of the termina
     expect saved_friday() == campus([engine("###"), diesel("#")])
   })
 }
+
+const example_plan: [u8] = embed "../example/2027-01-08.json"
+const example_forecast: [u8] = embed "../example/forecast.csv"
+
+// The keys that README.md gives, up to the export.
+const walk_through = "njj LLLL"
+
+fn with_example(time_zone: Str = "UTC0", story: fn()) {
+  files = [(friday_file, example_plan), ("forecast.csv", example_forecast)]
+  scenarios.run(main, autostart: false, settings: ["TZ={time_zone}"], files: files, story)
+}
+
+fn read_page(path: Str) -> Text { read_file(path) else panic("it wasn't exported") }
+
+// The rows of a page's table, without their padding.
+fn table_rows(page: Str) -> List<Text> {
+  page.lines()
+    .map(line => line.words().map(word => Text(word)))
+    .filter(words => words is [_, "START" | "set" | "STOP", ..])
+    .map(words => words.join(" "))
+}
+
+test "the walk-through's page gives every load" with scenarios {
+  with_example(() => {
+    app = launch(on_friday, "CHP engine")
+    press(app, "{walk_through}x", "with 0 warnings.")
+    press(app, "4", "07:00  set    Gas turbine  load to 830 kW")
+    expect screen(app).contains("Cost 7,170.67")
+    quit(app)
+
+    rows = table_rows(read_page(friday_page))
+    expect rows.size == 25 and rows.count(row => row.contains(" set ")) == 21
+    expect rows[..5] == [
+      "00:00 set CHP engine load to 800 kW",
+      "06:00 START Gas turbine load to 500 kW",
+      "06:00 set CHP engine load to 1,800 kW",
+      "07:00 set CHP engine load to 2,000 kW",
+      "07:00 set Gas turbine load to 830 kW",
+    ]
+    expect rows[23..] == ["23:00 set CHP engine load to 800 kW", "23:00 STOP Gas turbine"]
+    expect rows.filter(row => row.contains("Diesel A")) == [
+      "15:00 START Diesel A load to 200 kW",
+      "17:00 set Diesel A load to 740 kW",
+      "18:00 set Diesel A load to 650 kW",
+      "19:00 set Diesel A load to 200 kW",
+      "20:00 STOP Diesel A",
+    ]
+  })
+}
+
+test "a change of load alone outdates an export" with scenarios {
+  with_example(() => {
+    app = launch(on_friday, "CHP engine")
+    press(app, "{walk_through}x", "with 0 warnings.")
+    press(app, "{"h".repeat(11)}f3410\r", "The exported instructions are out of date.")
+    press(app, "x", "with 0 warnings.")
+    quit(app)
+    expect table_rows(read_page(friday_page)).has("08:00 set Gas turbine load to 1,270 kW")
+  })
+}
+
+test "an hour's loads come between its starts and its stops" with scenarios {
+  with_example(() => {
+    app = launch(on_friday, "CHP engine")
+    press(app, "jje{"\t".repeat(7)}on\t5\rj Lx", "Exported")
+    quit(app)
+    expect table_rows(read_page(friday_page))[..4] == [
+      "00:00 START Diesel B load to 200 kW",
+      "00:00 set CHP engine load to 800 kW",
+      "00:00 STOP Diesel A",
+      "02:00 STOP Diesel B",
+    ]
+  })
+}
+
+test "a day with no start or stop says so, and still has its loads" with scenarios {
+  with_example(() => {
+    app = launch("{on_saturday} --forecast forecast.csv", "CHP engine")
+    press(app, "x", "Exported")
+    quit(app)
+    expect read_page(saturday_page).cut_text("\nNo starts or stops.\n") is (above, some(below))
+      and table_rows(above).is_empty()
+      and table_rows(below) == [
+        "00:00 set CHP engine load to 800 kW",
+        "06:00 set CHP engine load to 2,000 kW",
+        "23:00 set CHP engine load to 800 kW",
+      ]
+  })
+}
