@@ -73,27 +73,41 @@ test "an operator who has only the page runs the plan, and is warned of each bad
 ) {
   names = ["A", "B", "C"]
   units = List.filled_by(3, i => made_lawful(drawn[i].0, names[i], drawn[i].1))
-  page = page_for(Plan { ..campus(units), forecast, grid_limit_kw })
+  plan = Plan { ..campus(units), forecast, grid_limit_kw }
+  sheet = Sheet(plan)
+  page = page_for(plan)
   (orders, warnings) = page.cut_text("\nWarnings\n")
   var is_on = names.map(name => listed(orders, "Running as the day begins: ").has(name))
   expect is_on == units.map(unit => unit.carried.is_on)
+  expect orders.contains("No starts or stops.")
+    == units.all(unit => unit.is_on.all(each => each == unit.carried.is_on))
 
+  // Nobody knows the load of one that was left running, until the page gives it.
+  var loads: List<Int?> = is_on.map(is_running => if is_running { none } else { some(0) })
   var to_do = orders.lines().filter(line => line.contains(":00  ")).reversed()
   for hour in 0..hours_in_day {
+    var done = List<(Int, Int)>()
     while to_do.last() is some(line) and line.starts_with(clock(hour)) {
       words = line.words().list()
       i = names.find(words[2]) else panic("it's one of the three")
-      expect words[1] == if is_on[i] { "STOP" } else { "START" }
-      is_on[i] = not is_on[i]
+      expect not done.any(row => row.1 == i)
+      done.push((["START", "set", "STOP"].find(words[1]) else panic("it's a known word"), i))
+
+      expect (words[1] == "START") == not is_on[i]
+      is_on[i] = words[1] != "STOP"
+      load: Int? = if is_on[i] { words[5].replace(",", "").to_int() } else { 0 }
       if is_on[i] {
-        expect words[5].replace(",", "").to_int() is some(load)
-          and units[i].min_kw <= load <= units[i].max_kw
+        expect load is some(kw) and units[i].min_kw <= kw <= units[i].max_kw
       }
 
+      if words[1] == "set" { expect load != loads[i] }
+      loads[i] = load
       _ = to_do.pop()
     }
 
+    expect done.is_sorted()
     expect is_on == units.map(unit => unit.is_on[hour])
+    for i, costed in sheet.hours[hour].balance.generator_kw { expect loads[i] == costed }
 
     Forecast { demand_kw, solar_kw, .. } = forecast[hour]
     running = units.filter(unit => unit.is_on[hour])
