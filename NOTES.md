@@ -11,8 +11,6 @@
 - **What about the two days a year when the clocks change?** Every plan has 24 hours, and the
   program warns as it opens such a day, but the page doesn't. A run across the skipped hour is
   really an hour shorter, so a start at 01:00 and a stop at 03:00 pass a minimum of 2 hours.
-- **Do the operators need each hour's loads?** The page gives a load only at a start. It never says
-  to raise or lower one, though the cost assumes that they follow the sheet.
 - **Should an export be refused while carried hours differ from the earlier plan's?** It isn't,
   since the manager may know better. So the page can order a switch that the earlier plan makes too
   soon, though it says at its top which generators to check.
@@ -34,12 +32,15 @@
 5. Nobody is told to stop a generator before its minimum running time, or to start one before its
    minimum resting time, counting the hours carried over from yesterday.
 6. The instructions have every start and stop in the plan, once and in order, and no others. They
-   never ask for a load outside a generator's range.
+   have no row that changes nothing, apart from the loads at 00:00, and never ask for a load outside
+   a generator's range.
 7. A change that I've made isn't lost without my being told.
 8. The day's cost is that of all its energy and all its starts, and nothing else.
 9. "No problems." means that every hour is met exactly and is covered, and that no minimum time is
    broken.
 10. If one day's plan doesn't begin as the one before it ends, I'm told, whichever of them is open.
+11. Operators who do only what the page says have every generator at exactly the load that the sheet
+    costed, in all 24 hours.
 
 ## Other rules
 - The largest source is the one with the most capacity in that hour. The grid's is its limit, and
@@ -63,7 +64,11 @@
 - The screen names three such doubts, and counts the rest. The page begins with them all.
 - While the next plan in the folder doesn't begin as this one ends, the program says so on the
   screen and as it ends. That plan and its page are left as they are until that day is opened.
-- Within an hour, the instructions give starts before stops.
+- A start gives its own load. A generator that keeps running gets a `set` row in each hour whose
+  load differs from the hour before's, and always at 00:00 if it's carried over running.
+- Within an hour, the instructions give the starts, then the `set` rows, then the stops, each in the
+  order that the generators are listed.
+- A day with no start or stop says "No starts or stops.", above any `set` rows.
 - An export replaces that day's last one. If the plan no longer matches it, the file is left as it
   is, and the program says so on the screen and as it ends.
 - An export that fails may still have replaced the file. The program reads it again then and as it

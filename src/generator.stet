@@ -62,6 +62,10 @@ pub fn Generator.starts_at(self, hour: Hour) -> Bool { @is_on[hour] and not @was
 
 pub fn Generator.stops_at(self, hour: Hour) -> Bool { @was_on_before(hour) and not @is_on[hour] }
 
+pub fn Generator.keeps_running_at(self, hour: Hour) -> Bool {
+  @was_on_before(hour) and @is_on[hour]
+}
+
 // How long it has been running or resting without a break, counting yesterday's hours.
 pub fn Generator.hours_held(self, at: Boundary) -> Int {
   claim result >= 0 and stays_in_state(self, at - result, at, @was_on_before(at))

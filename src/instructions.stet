@@ -1,4 +1,4 @@
-// The page of start and stop instructions that's handed to the operators.
+// The page of starts, loads and stops that's handed to the operators.
 import unicode
 import ./amounts { hours_in_day }
 import ./balance { balance_hour }
@@ -6,7 +6,7 @@ import ./generator { Generator }
 import ./handover { Doubt }
 import ./plan { Plan }
 import ./sheet { Sheet }
-import ./switching { Switch, is_planned, keeps_all_minimums, switches }
+import ./switching { Order, is_planned, keeps_all_minimums, orders }
 import ./wording { clock }
 
 // Fails if the plan breaks a minimum time.
@@ -14,7 +14,7 @@ pub fn write_instructions(plan: Plan, sheet: Sheet, doubts: [Doubt]) -> Text {
   proved require sheet.is_for(plan)
   claim succeeds == keeps_all_minimums(plan)
 
-  rows = switch_rows(plan, sheet)
+  rows = order_rows(plan, sheet)
   var page = "Start and stop instructions for {wording.day(plan.date)}\n\n"
 
   // These come first, since any order below them may be too soon.
@@ -24,7 +24,8 @@ pub fn write_instructions(plan: Plan, sheet: Sheet, doubts: [Doubt]) -> Text {
   }
 
   page.add("Running as the day begins: {names_where(plan, each => each.carried.is_on)}\n\n")
-  page.add(if rows.is_empty() { "No starts or stops.\n" } else { unicode.format_table(rows, []) })
+  if not plan.generators.any(is_ever_switched) { page.add("No starts or stops.\n") }
+  page.add(unicode.format_table(rows, []))
   page.add("\nRunning as it ends: {names_where(plan, each => each.is_on[hours_in_day - 1])}\n")
 
   problems = sheet.problems(plan)
@@ -47,45 +48,51 @@ fn doubt_text(plan: Plan, doubt: Doubt) -> Text {
   }
 }
 
-// Whether a row of the page tells the operators to make this switch. A start's load is the one that
-// the hour was balanced and costed with, and the generator can give it.
-spec fn tells(row: [Text], plan: Plan, switch: Switch) -> Bool {
-  if switch.generator >= plan.generators.size { return false }
-  generator = plan.generators[switch.generator]
-  load = balance_hour(plan, switch.hour).generator_kw[switch.generator]
-  row.size == (if switch.is_start { 4 } else { 3 })
-    and row[0] == clock(switch.hour)
-    and row[2] == generator.name
-    and if switch.is_start {
-      row[1] == "START"
-        and row[3] == load_text(load)
-        and generator.min_kw <= load <= generator.max_kw
-    } else {
-      row[1] == "STOP"
-    }
-}
-
-fn switch_rows(plan: Plan, sheet: Sheet) -> List<List<Text>> {
-  proved require sheet.is_for(plan)
-  claim if succeeds {
-    result.size == switches(plan).size
-      and every i, switch in switches(plan) { tells(result[i], plan, switch) }
+// Whether a row of the page gives the operators this order. Its load is the one that the hour was
+// balanced and costed with, and the generator can give it.
+spec fn tells(row: [Text], plan: Plan, order: Order) -> Bool {
+  if order.generator >= plan.generators.size { return false }
+  generator = plan.generators[order.generator]
+  load = balance_hour(plan, order.hour).generator_kw[order.generator]
+  has_load =
+    row.size == 4 and row[3] == load_text(load) and generator.min_kw <= load <= generator.max_kw
+  has_action = match order.action {
+    :start => has_load and row[1] == "START"
+    :set => has_load and row[1] == "set"
+    :stop => row.size == 3 and row[1] == "STOP"
   }
 
-  switches(plan).map(switch => switch_row(plan, sheet, switch))
+  has_action and row[0] == clock(order.hour) and row[2] == generator.name
 }
 
-fn switch_row(plan: Plan, sheet: Sheet, switch: Switch) -> List<Text> {
-  proved require sheet.is_for(plan) and is_planned(plan, switch)
-  claim tells(result, plan, switch)
+fn order_rows(plan: Plan, sheet: Sheet) -> List<List<Text>> {
+  proved require sheet.is_for(plan)
+  claim if succeeds {
+    result.size == orders(plan, sheet).size
+      and every i, order in orders(plan, sheet) { tells(result[i], plan, order) }
+  }
 
-  name = plan.generators[switch.generator].name
-  if not switch.is_start { return [clock(switch.hour), "STOP", name] }
-  load = sheet.hours[switch.hour].balance.generator_kw[switch.generator]
-  [clock(switch.hour), "START", name, load_text(load)]
+  orders(plan, sheet).map(order => order_row(plan, sheet, order))
+}
+
+fn order_row(plan: Plan, sheet: Sheet, order: Order) -> List<Text> {
+  proved require sheet.is_for(plan) and is_planned(plan, sheet, order)
+  claim tells(result, plan, order)
+
+  Order { hour, generator, action } = order
+  name = plan.generators[generator].name
+  match action {
+    :start => [clock(hour), "START", name, load_text(sheet.load(generator, hour))]
+    :set => [clock(hour), "set", name, load_text(sheet.load(generator, hour))]
+    :stop => [clock(hour), "STOP", name]
+  }
 }
 
 fn load_text(load: Int) -> Text { "load to {wording.kw(load)}" }
+
+fn is_ever_switched(generator: Generator) -> Bool {
+  generator.is_on.has(not generator.carried.is_on)
+}
 
 fn names_where(plan: Plan, is_wanted: fn(Generator) -> Bool) -> Text {
   names = plan.generators.filter(is_wanted).map(each => each.name)

@@ -21,6 +21,7 @@ test "the page has each start and stop, and what's running at each end of the da
 
     Running as the day begins: Engine
 
+    00:00  set    Engine  load to 200 kW
     01:00  STOP   Engine
     23:00  START  Diesel  load to 450 kW
 

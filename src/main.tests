@@ -213,7 +213,10 @@ test "a run that begins late on one day has to be finished on the next" with sce
     press(saturday, "ul {"L".repeat(21)}x", "Exported")
     quit(saturday)
     expect read_file(saturday_page) is some(page)
-      and page.contains("Running as the day begins: Engine\n\n02:00  STOP  Engine\n\n")
+      and page.contains(
+        "Running as the day begins: Engine\n\n"
+          + "00:00  set   Engine  load to 200 kW\n02:00  STOP  Engine\n\n"
+      )
   })
 }
 

@@ -34,6 +34,9 @@ pub fn Sheet.new(plan: Plan) -> Sheet {
 
 pub spec fn Sheet.is_for(self, plan: Plan) -> Bool { Sheet(plan) returns _ and self == Sheet(plan) }
 
+// `row` is a generator's position in the plan.
+pub fn Sheet.load(self, row: Size, hour: Hour) -> Int { @hours[hour].balance.generator_kw[row] }
+
 pub fn Sheet.cost(self) -> Cost {
   claim result.running.units == @hours.sum(hour => hour.cost.running.units)
   claim result.starting.units == @hours.sum(hour => hour.cost.starting.units)

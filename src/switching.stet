@@ -1,17 +1,34 @@
-// The starts and stops that carry out a plan.
+// The starts, changes of load and stops that carry out a plan.
 import ./amounts { Hour, hours_in_day }
 import ./generator { changes_to, keeps_minimums }
 import ./plan { Plan }
+import ./sheet { Sheet }
+
+// Within an hour they come in this order, so that the new supply is there before the old is taken
+// away.
+pub type Action = start | set | stop
 
 // `generator` is a position in the plan's list.
-pub data Switch { hour: Hour, generator: Size, is_start: Bool }
+pub data Order { hour: Hour, generator: Size, action: Action }
 
 // The first switch that would break a minimum time.
 pub data TooSoon { hour: Hour, generator: Size }
 
-pub spec fn is_planned(plan: Plan, switch: Switch) -> Bool {
-  switch.generator < plan.generators.size
-    and changes_to(plan.generators[switch.generator], switch.hour, switch.is_start)
+spec fn costed_load(sheet: Sheet, generator: Size, hour: Hour) -> Int? {
+  sheet.hours[hour].balance.generator_kw.get(generator)
+}
+
+pub spec fn is_planned(plan: Plan, sheet: Sheet, order: Order) -> Bool {
+  (i, hour) = (order.generator, order.hour)
+  if i >= plan.generators.size { return false }
+  generator = plan.generators[i]
+  match order.action {
+    :start => changes_to(generator, hour, true)
+    :set => generator.is_on[hour]
+      and not changes_to(generator, hour, true)
+      and (hour == 0 or costed_load(sheet, i, hour) != costed_load(sheet, i, hour - 1))
+    :stop => changes_to(generator, hour, false)
+  }
 }
 
 pub spec fn keeps_all_minimums(plan: Plan) -> Bool {
@@ -20,26 +37,25 @@ pub spec fn keeps_all_minimums(plan: Plan) -> Bool {
   }
 }
 
-// Within an hour the starts come first, so that the new supply is there before the old is taken
-// away.
-spec fn comes_before(first: Switch, second: Switch) -> Bool {
+spec fn comes_before(first: Order, second: Order) -> Bool {
   if first.hour != second.hour { return first.hour < second.hour }
-  if first.is_start != second.is_start { return first.is_start }
+  if first.action != second.action { return first.action is :start or second.action is :stop }
   first.generator < second.generator
 }
 
-// The order is strict, so no switch is there twice.
-spec fn is_in_order(found: [Switch]) -> Bool {
+// This is strict, so no order is there twice.
+spec fn is_in_order(found: [Order]) -> Bool {
   every j, later in found {
     every earlier in found[..j] { comes_before(earlier, later) }
   }
 }
 
-// Returns the day's switches in order of time.
-pub fn switches(plan: Plan) -> List<Switch> {
+// Returns the day's orders, earliest first.
+pub fn orders(plan: Plan, sheet: Sheet) -> List<Order> {
+  proved require sheet.is_for(plan)
   claim succeeds == keeps_all_minimums(plan)
   claim if succeeds {
-    every switch: Switch { result.has(switch) == is_planned(plan, switch) }
+    every order: Order { result.has(order) == is_planned(plan, sheet, order) }
   }
 
   claim if succeeds { is_in_order(result) }
@@ -53,36 +69,47 @@ pub fn switches(plan: Plan) -> List<Switch> {
       }
   }
 
-  var found = List<Switch>()
+  var found = List<Order>()
   for hour in 0..hours_in_day {
-    invariant every switch: Switch {
-      found.has(switch) == (switch.hour < hour and is_planned(plan, switch))
+    invariant every order: Order {
+      found.has(order) == (order.hour < hour and is_planned(plan, sheet, order))
     }
 
     if plan.generators.find_where(each => each.switches_too_soon(hour)) is some(generator) {
       fail TooSoon { hour, generator }
     }
 
-    found.append(switches_at(plan, hour, is_start: true))
-    found.append(switches_at(plan, hour, is_start: false))
+    found.append(orders_at(plan, sheet, hour, :start))
+    found.append(orders_at(plan, sheet, hour, :set))
+    found.append(orders_at(plan, sheet, hour, :stop))
   }
 
   found
 }
 
-fn switches_at(plan: Plan, hour: Hour, is_start: Bool) -> List<Switch> {
-  claim every switch: Switch {
-    result.has(switch)
-      == (switch.hour == hour and switch.is_start == is_start and is_planned(plan, switch))
+fn orders_at(plan: Plan, sheet: Sheet, hour: Hour, action: Action) -> List<Order> {
+  claim every order: Order {
+    result.has(order)
+      == (order.hour == hour and order.action == action and is_planned(plan, sheet, order))
   }
 
   claim is_in_order(result)
 
-  var found = List<Switch>()
+  var found = List<Order>()
   for i, generator in plan.generators {
-    is_due = if is_start { generator.starts_at(hour) } else { generator.stops_at(hour) }
-    if is_due { found.push(Switch { hour, generator: i, is_start }) }
+    is_due = match action {
+      :start => generator.starts_at(hour)
+      :set => generator.keeps_running_at(hour) and has_new_load(sheet, i, hour)
+      :stop => generator.stops_at(hour)
+    }
+
+    if is_due { found.push(Order { hour, generator: i, action }) }
   }
 
   found
+}
+
+// Yesterday's last load isn't carried over, so the day's first always counts as new.
+fn has_new_load(sheet: Sheet, generator: Size, hour: Hour) -> Bool {
+  hour == 0 or sheet.load(generator, hour) != sheet.load(generator, hour - 1)
 }

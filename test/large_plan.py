@@ -60,16 +60,19 @@ def model():
             left -= load[name] - low
             cost += Decimal(per_kwh * load[name]).quantize(Decimal("0.01"), ROUND_HALF_UP)
 
-        starts, stops = [], []
+        starts, sets, stops = [], [], []
         for unit in units:
             was_on = unit["is_on"][hour - 1] if hour else unit["carried"]["is_on"]
             name = unit["name"]
             if unit["is_on"][hour] and not was_on:
                 cost += unit["start_cost"]
                 starts.append(f"{clock} START {name} load to {load[name]:,} kW".split())
+            if was_on and unit["is_on"][hour] and (hour == 0 or load[name] != last_load[name]):
+                sets.append(f"{clock} set {name} load to {load[name]:,} kW".split())
             if was_on and not unit["is_on"][hour]:
                 stops.append([clock, "STOP", name])
-        orders += starts + stops
+        orders += starts + sets + stops
+        last_load = load
 
         highs = [high for _, _, high, _ in sources]
         unmet = max(demand - (sum(highs) - lost) for lost in highs)
@@ -115,6 +118,6 @@ units[1]["is_on"][1] ^= True
 _, orders, warnings = model()
 with open("plans/2027-01-08-instructions.txt") as file:
     page = file.read()
-assert [line.split() for line in re.findall(r"(?m)^\d\d:00 +ST.*", page)] == orders
+assert [line.split() for line in re.findall(r"(?m)^\d\d:00 +(?:START|set|STOP) .*", page)] == orders
 assert re.findall(r"(?m)^(\d\d:00) .* ([\d,]+) kW (short|unmet|over)", page) == warnings
 assert {kind for _, _, kind in warnings} == {"short", "unmet", "over"}
