@@ -87,6 +87,44 @@ pub fn orders(plan: Plan, sheet: Sheet) -> List<Order> {
   found
 }
 
+spec fn has_order(given: [Order], generator: Size, hour: Hour) -> Bool {
+  given.has(Order { hour, generator, action: :start })
+    or given.has(Order { hour, generator, action: :set })
+    or given.has(Order { hour, generator, action: :stop })
+}
+
+// Operators leave a generator as its last order put it. So until its next, the plan has to keep it
+// in the same state, and the sheet has to cost it at the same load.
+pub proof fn nothing_changes_without_an_order(
+  plan: Plan,
+  sheet: Sheet,
+  i: Size,
+  from: Hour,
+  to: Hour,
+) {
+  require sheet.is_for(plan) and i < plan.generators.size and from <= to
+
+  spec is_on = plan.generators[i].is_on
+  claim if orders(plan, sheet) returns given
+      and every hour: Hour { not (from < hour <= to and has_order(given, i, hour)) } {
+    is_on[to] == is_on[from] and costed_load(sheet, i, to) == costed_load(sheet, i, from)
+  }
+
+  if from < to {
+    nothing_changes_without_an_order(plan, sheet, i, from, to - 1)
+  }
+}
+
+// The operators don't begin the day with a load that nobody gave them.
+pub proof fn no_order_at_midnight_means_idle(plan: Plan, sheet: Sheet, i: Size) {
+  require sheet.is_for(plan) and i < plan.generators.size
+
+  spec generator = plan.generators[i]
+  claim if orders(plan, sheet) returns given and not has_order(given, i, 0) {
+    not generator.carried.is_on and not generator.is_on[0] and costed_load(sheet, i, 0) == 0
+  }
+}
+
 fn orders_at(plan: Plan, sheet: Sheet, hour: Hour, action: Action) -> List<Order> {
   claim every order: Order {
     result.has(order)
