@@ -345,7 +345,7 @@ test "a forecast that's cut short or missing changes nothing" with scenarios {
 }
 
 test "a day with no forecast, or with a clock change, says so" with scenarios {
-  scenarios.run(main, autostart: false, settings: ["TZ=EST5EDT,M3.2.0,M11.1.0"], () => {
+  scenarios.run(main, autostart: false, settings: ["TZ={us_eastern}"], () => {
     quit(launch("plans --date 2027-03-14", "The clocks change on this day"))
     app = launch("plans --date 2027-03-15", "There's no demand yet.")
     expect not screen(app).contains("clocks")
@@ -521,5 +521,24 @@ test "a day with no start or stop says so, and still has its loads" with scenari
         "06:00 set CHP engine load to 2,000 kW",
         "23:00 set CHP engine load to 800 kW",
       ]
+  })
+}
+
+const us_eastern = "EST5EDT,M3.2.0,M11.1.0"
+const clocks_line = "The clocks change on this day, but it's planned as 24 hours. Check minimum times across the change."
+
+test "the page for a day when the clocks change says so, and stays up to date" with scenarios {
+  with_example(us_eastern, () => {
+    first = launch("plans --date 2027-03-14 --forecast forecast.csv", "CHP engine")
+    press(first, "jjl Lx", "with 18 warnings.")
+    quit(first)
+    page = read_page("plans/2027-03-14-instructions.txt")
+    expect page.contains("\n\nCheck before switching anything\n{clocks_line}\n\n")
+    expect table_rows(page).has("03:00 STOP Diesel A")
+
+    second = launch("plans --date 2027-03-14", "CHP engine")
+    expect not screen(second).contains("out of date")
+    quit(second)
+    expect not second.stderr().contains("out of date")
   })
 }
