@@ -542,3 +542,40 @@ test "the page for a day when the clocks change says so, and stays up to date" w
     expect not second.stderr().contains("out of date")
   })
 }
+
+// Each has a day of 2027 on which the clocks change, in a zone where they do.
+const clock_changes: List<(Str, Str)> = [
+  (us_eastern, "2027-03-14"),
+  (us_eastern, "2027-11-07"),
+  ("CST5CDT,M3.2.0/0,M11.1.0/1", "2027-03-14"),        // Midnight is skipped.
+  ("CLT4CLST,M9.1.6/24,M4.1.6/24", "2027-04-03"),      // The last hour is repeated.
+  ("LHST-10:30LHDT-11,M10.1.0,M4.1.0", "2027-10-03"),  // It's by half an hour.
+]
+
+test "any clock change comes first on its own day's page alone, and is counted" with scenarios {
+  (changing_zone, day) = each(clock_changes)
+  (time_zone, days_after) =
+    each((changing_zone, 0), (changing_zone, -1), (changing_zone, 1), ("UTC0", 0))
+  keys = each("", "d")  // Removing the running engine gives the operators more to check.
+  date = time.Date.parse(day)?.plus_days(days_after) else panic("it's a date")
+  with_example(time_zone, () => {
+    app = launch("plans --date {date} --forecast forecast.csv", "CHP engine")
+    press(app, "{keys}x", "Exported")
+    page = read_page("plans/{date}-instructions.txt")
+    checks = lines_under(page, "Check before switching anything")
+    if time_zone == changing_zone and days_after == 0 {
+      expect checks.find(clocks_line) == 0
+    } else {
+      expect not page.contains("clocks")
+    }
+
+    expect checks.any(line => line.contains("CHP engine")) == (keys == "d")
+    expect screen(app).contains("with {checks.size + lines_under(page, "Warnings").size} warnings.")
+    quit(app)
+  })
+}
+
+fn lines_under(page: Str, heading: Str) -> List<Text> {
+  rest = page.cut_text("\n{heading}\n").1 else return []
+  rest.cut_text("\n\n").0.lines().map(line => Text(line))
+}
