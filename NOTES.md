@@ -8,9 +8,6 @@
   a negative price, and a surplus is shown and earns nothing.
 - **Should a risky plan be exported?** One that breaks a minimum time isn't. One with a shortfall, a
   surplus or a loss that can't be covered is, with warnings, since there may be no better plan.
-- **What about the two days a year when the clocks change?** Every plan has 24 hours, and the
-  program warns as it opens such a day, but the page doesn't. A run across the skipped hour is
-  really an hour shorter, so a start at 01:00 and a stop at 03:00 pass a minimum of 2 hours.
 - **Should an export be refused while carried hours differ from the earlier plan's?** It isn't,
   since the manager may know better. So the page can order a switch that the earlier plan makes too
   soon, though it says at its top which generators to check.
@@ -62,6 +59,9 @@
 - The screen and the page also name a generator that this day doesn't have, if the earlier plan
   leaves it running or with a rest to finish. So renaming a running one brings a warning that day.
 - The screen names three such doubts, and counts the rest. The page begins with them all.
+- On a day when the clocks change, the page says so before any doubts, and that counts as one of the
+  export's warnings.
+- The Instructions screen wraps a line that's too long for it.
 - While the next plan in the folder doesn't begin as this one ends, the program says so on the
   screen and as it ends. That plan and its page are left as they are until that day is opened.
 - A start gives its own load. A generator that keeps running gets a `set` row in each hour whose

@@ -5,7 +5,7 @@ import ./draft { Draft }
 import ./form { Form, Refusal, Subject }
 import ./generator { Carried, Generator }
 import ./handover { Doubt, Handover }
-import ./instructions { write_instructions }
+import ./instructions { check_lines, write_instructions }
 import ./plan { Plan, has_distinct_names, has_same_name }
 import ./switching { TooSoon }
 import ./wording
@@ -20,6 +20,7 @@ pub data App {
   exported: Text? = none,  // what the file of instructions holds
   handover: Handover = Handover {},
   next_plan: Plan? = none,  // the first that's later than this one
+  has_clock_change: Bool = false,
   tab: Tab = :plan,
   row: Size = 0,
   hour: Hour = 0,
@@ -44,7 +45,9 @@ pub fn App.upset_day(self) -> time.Date? {
   if handover.doubts(next).is_empty() { none } else { next.date }
 }
 
-pub fn App.instructions(self) -> Text { write_instructions(@draft.plan, @draft.sheet, @doubts()) }
+pub fn App.checks(self) -> List<Text> { check_lines(@draft.plan, @has_clock_change, @doubts()) }
+
+pub fn App.instructions(self) -> Text { write_instructions(@draft.plan, @draft.sheet, @checks()) }
 
 pub fn App.has_stale_export(self) -> Bool {
   exported = @exported else return false

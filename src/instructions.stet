@@ -10,7 +10,7 @@ import ./switching { Order, is_planned, keeps_all_minimums, orders }
 import ./wording { clock }
 
 // Fails if the plan breaks a minimum time.
-pub fn write_instructions(plan: Plan, sheet: Sheet, doubts: [Doubt]) -> Text {
+pub fn write_instructions(plan: Plan, sheet: Sheet, checks: [Text]) -> Text {
   proved require sheet.is_for(plan)
   claim succeeds == keeps_all_minimums(plan)
 
@@ -18,9 +18,8 @@ pub fn write_instructions(plan: Plan, sheet: Sheet, doubts: [Doubt]) -> Text {
   var page = "Start and stop instructions for {wording.day(plan.date)}\n\n"
 
   // These come first, since any order below them may be too soon.
-  if not doubts.is_empty() {
-    lines = doubts.map(doubt => doubt_text(plan, doubt))
-    page.add("Check before switching anything\n{lines.join("\n")}\n\n")
+  if not checks.is_empty() {
+    page.add("Check before switching anything\n{checks.join("\n")}\n\n")
   }
 
   page.add("Running as the day begins: {names_where(plan, each => each.carried.is_on)}\n\n")
@@ -35,6 +34,16 @@ pub fn write_instructions(plan: Plan, sheet: Sheet, doubts: [Doubt]) -> Text {
   }
 
   page
+}
+
+// What the operators have to check before they switch anything.
+pub fn check_lines(plan: Plan, has_clock_change: Bool, doubts: [Doubt]) -> List<Text> {
+  var lines = List<Text>()
+  if has_clock_change {
+    lines.push("{wording.clock_change} Check minimum times across the change.")
+  }
+
+  lines + doubts.map(doubt => doubt_text(plan, doubt))
 }
 
 fn doubt_text(plan: Plan, doubt: Doubt) -> Text {

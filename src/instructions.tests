@@ -4,7 +4,7 @@ import ./plan { Forecast }
 import ./samples { campus, diesel, engine }
 import ./switching { TooSoon }
 
-fn page_for(plan: Plan) -> Text { write_instructions(plan, Sheet(plan), doubts: []) }
+fn page_for(plan: Plan) -> Text { write_instructions(plan, Sheet(plan), checks: []) }
 
 // No demand is no risk, so only the hours that a test fills in can have warnings.
 fn idle_campus(generators: [Generator]) -> Plan {

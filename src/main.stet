@@ -79,9 +79,8 @@ fn prepare(options: Options) -> App {
     app.draft.change(plan => plan.forecast = forecast)
   }
 
-  if has_clock_change(local, date) {
-    app.notice = "The clocks change on this day, but it's planned as 24 hours. {app.notice}"
-  }
+  app.has_clock_change = has_clock_change(local, date)
+  if app.has_clock_change { app.notice = "{wording.clock_change} {app.notice}" }
 
   app
 }

@@ -60,7 +60,7 @@ pub fn export(folder: Path, edit app: App) {
   }
 
   app.exported = page
-  warnings = app.doubts().size + app.draft.sheet.problems(app.draft.plan).size
+  warnings = app.checks().size + app.draft.sheet.problems(app.draft.plan).size
   app.notice =
     "Exported to {instructions_name(date)}, with {warnings.with_noun("warning", "warnings")}."
 }

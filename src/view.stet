@@ -62,7 +62,7 @@ fn show_instructions(app: App) {
   }
 
   lines = page.lines()
-  ui.scroll_list("instructions", lines.size, i => ui.label(lines[i]))
+  ui.scroll_list("instructions", lines.size, i => ui.text(lines[i]))
 }
 
 fn title_bar(app: App) {

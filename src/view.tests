@@ -305,3 +305,20 @@ test "one problem of any kind, in any hour, is enough to take away \"No problems
   screen = desk.press("")
   expect screen.lines().has("Problems: {tally}") and not screen.contains("No problems.")
 }
+
+test "the screen has the whole page, with a long line wrapped" {
+  var desk = Desk(campus([engine("###")]))
+  desk.app.has_clock_change = true
+  lines = desk.press("4").lines().map(line => Text(line.trim_suffix("┃").trim_end()))
+  expect lines[3..12].join("\n") == """
+
+    Check before switching anything
+    The clocks change on this day, but it's planned as 24 hours. Check minimum
+    times across the change.
+
+    Running as the day begins: none
+
+    00:00  START  Engine  load to 800 kW
+    03:00  STOP   Engine
+    """
+}

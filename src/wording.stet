@@ -7,6 +7,8 @@ import ./generator { Carried, Generator }
 import ./plan { Plan }
 import ./sheet { Problem, Sheet }
 
+pub const clock_change = "The clocks change on this day, but it's planned as 24 hours."
+
 pub fn clock(hour: Hour) -> Text { "{hour.zero_pad(2)}:00" }
 
 pub fn day(date: time.Date) -> Text { "{zone.format("%a", date.start_of_day())} {date}" }
