@@ -579,3 +579,24 @@ fn lines_under(page: Str, heading: Str) -> List<Text> {
   rest = page.cut_text("\n{heading}\n").1 else return []
   rest.cut_text("\n\n").0.lines().map(line => Text(line))
 }
+
+test "a plan that has lost a figure is refused, though one that's written as 0 isn't"
+    with scenarios {
+  (figure, written, as_zero) = each(
+    ("demand_kw", `"demand_kw": 4150,`, `"demand_kw": 0,`),
+    ("solar_kw", `"solar_kw": 10,`, `"solar_kw": 0,`),
+    ("price", ",\n      \"price\": 0.3400", `, "price": 0`),
+  )
+  with_example(() => {
+    damaged = example_plan.utf8_lossy().replace(written, "")
+    write_file(friday_file, damaged)
+    for arguments in [on_friday, on_saturday] {
+      app = start_command(arguments, has_terminal: true)
+      expect app.wait_for_exit(5s) == 1 and read_file(friday_file) == damaged
+      expect app.stderr().contains("2027-01-08.json isn't a valid plan: forecast[17].{figure} ")
+    }
+
+    write_file(friday_file, example_plan.utf8_lossy().replace(written, as_zero))
+    quit(launch(on_friday, "CHP engine"))
+  })
+}
