@@ -49,18 +49,28 @@ test "a file that was edited into nonsense is refused, with the reason" {
   expect false
 }
 
-test "a file that has lost a line is refused, unless that was a figure of its forecast" {
+test "a file that has lost a line is refused, and a value that it lacks is named" {
   run_as_written()
   var lines = plan_text(campus([engine("###")])).lines().map(each => Text(each))
   at = each(1..lines.size)
   lost = lines.remove(at)
   if not lost.ends_with(",") { lines[at - 1] = lines[at - 1].trim_suffix(",") }
   io.save("2027-01-08.json", lines.join("\n"))
-  if ["demand_kw", "solar_kw", "price"].any(figure => lost.contains(figure)) {
-    expect load_plan(".", friday) is some(plan)
-      and plan.forecast.count(hour => hour.demand_kw == 0 or hour.solar_kw == 0 or hour.price == 0)
-        == 1
-  } else {
-    expect load_plan(".", friday) fails BadPlan { .. }
+  expect load_plan(".", friday) fails BadPlan { .. }
+  if lost.cut(':') is (name, some(value))
+      and not value.ends_with("[")
+      and not value.ends_with("\{") {
+    _ = load_plan(".", friday) catch BadPlan(problem) {
+      expect problem.reason.contains(name.trim().replace(`"`, ""))
+    }
   }
+}
+
+test "nothing else stands in for a figure, or for a whole hour" {
+  hour = `{"demand_kw":7,"solar_kw":100,"price":0.2000},`
+  (good, bad) = each((hour, ""), (hour, `{},`), (hour, "null,"), (":7,", ":null,"), (":7,", `:"",`))
+  var plan = campus([])
+  plan.forecast[17].demand_kw = 7
+  io.save("2027-01-08.json", json.encode(plan).replace(good, bad))
+  expect load_plan(".", friday) fails BadPlan { .. }
 }
