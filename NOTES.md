@@ -16,9 +16,6 @@
 - **How alike may two names be?** They may differ only by a second space or an invisible character.
   And at 80 columns the chart shows 12 characters, so "Standby diesel 1" and "Standby diesel 2" look
   the same there, though the page has them in full.
-- **Should a plan's file be refused if it leaves out a figure of the forecast?** That figure is read
-  as 0, so an hour whose demand was deleted by hand looks covered. The program never leaves one out,
-  but refusing them would shut out any files that were written that way by something else.
 
 ## Rules that must always hold
 1. Each hour's supply, plus its shortfall, less its surplus, is exactly its demand, in whole
@@ -38,6 +35,7 @@
 10. If one day's plan doesn't begin as the one before it ends, I'm told, whichever of them is open.
 11. Operators who do only what the page says have every generator at exactly the load that the sheet
     costed, in all 24 hours.
+12. A figure that's missing from a plan's file is never taken for 0.
 
 ## Other rules
 - The largest source is the one with the most capacity in that hour. The grid's is its limit, and
@@ -79,6 +77,8 @@
 - One copy of the program at a time can have a folder open.
 - A damaged plan or forecast is refused, and nothing is changed. A broken link counts as damaged. A
   day that has a plan still opens, with a warning, if the plan before or after it is damaged.
+- A plan that leaves out any hour's demand, solar or price is damaged, even if `--forecast` would
+  replace it. The message names the file and the first missing figure.
 - Generators' names have to differ by more than their capitals.
 - Power is 0 to 999,999 kW, times are 0 to 99,999 hours, and a start costs up to 999,999,999.99.
   Costs per kilowatt-hour have four places and go up to 9,999.9999. Only the grid's can be negative.

@@ -1,7 +1,8 @@
 // The folder that holds a plan for each day, in a file that's named for its date.
 import io
-import json
+import json { Json }
 import time
+import ./amounts { Kw, Price }
 import ./plan { Plan, has_distinct_names }
 
 pub data BadPlan { date: time.Date, reason: Text }
@@ -45,9 +46,22 @@ pub fn load_plan(folder: Path, date: time.Date) -> Plan? {
   }
 }
 
+// A Plan's saved format takes a figure that's left out of its forecast for 0. These have no
+// defaults, so reading a file as one fails at the first that's missing.
+data FullForecast { forecast: List<Figures> }
+data Figures { demand_kw: Kw, solar_kw: Kw, price: Price }
+
+FullForecast is Json
+
+fn decode_plan(saved: [u8]) -> Plan {
+  plan = json.decode_saved<Plan>(saved)
+  _ = json.decode<FullForecast>(saved)
+  plan
+}
+
 fn read_plan(folder: Path, date: time.Date) -> Plan {
   saved = io.read("{folder}/{plan_name(date)}")
-  plan = json.decode_saved<Plan>(saved) catch e {
+  plan = decode_plan(saved) catch e {
     fail BadPlan { date, reason: if e.path.is_empty() { e.reason } else { "{e.path} {e.reason}" } }
   }
 

@@ -103,7 +103,8 @@ def run(keys):
 
 os.mkdir("plans")
 with open("plans/2027-01-08.json", "w") as file:
-    plan = {"date": "2027-01-08", "grid_limit_kw": grid_limit, "forecast": [{}] * 24}
+    blank = {"demand_kw": 0, "solar_kw": 0, "price": 0}
+    plan = {"date": "2027-01-08", "grid_limit_kw": grid_limit, "forecast": [blank] * 24}
     json.dump({**plan, "generators": units}, file, default=float)
 with open("forecast.csv", "w") as file:
     file.write("hour,demand_kw,solar_kw,price\n")
