@@ -14,8 +14,6 @@
 - **Should a running generator that this day doesn't have be stopped?** No stop is ordered, since it
   may only have been renamed. The screen and the page say that it's missing.
 - **How alike may two names be?** They may differ only by a second space or an invisible character.
-  And at 80 columns the chart shows 12 characters, so "Standby diesel 1" and "Standby diesel 2" look
-  the same there, though the page has them in full.
 
 ## Rules that must always hold
 1. Each hour's supply, plus its shortfall, less its surplus, is exactly its demand, in whole
@@ -80,5 +78,7 @@
 - A plan that leaves out any hour's demand, solar or price is damaged, even if `--forecast` would
   replace it. The message names the file and the first missing figure.
 - Generators' names have to differ by more than their capitals.
-- Power is 0 to 999,999 kW, times are 0 to 99,999 hours, and a start costs up to 999,999,999.99.
+- The chart and the table of generators always make room for both ends of a name. The chart's hours
+  get narrower for that, and the table's figures are cut short, with "…", if they no longer fit.
+ to 999,999 kW, times are 0 to 99,999 hours, and a start costs up to 999,999,999.99.
   Costs per kilowatt-hour have four places and go up to 9,999.9999. Only the grid's can be negative.

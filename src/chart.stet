@@ -4,6 +4,7 @@ import ./amounts { Hour, hours_in_day }
 import ./app { App }
 import ./balance { Balance }
 import ./generator { Carried }
+import ./shortening { least_name_width, shorten }
 import ./wording { kw }
 
 const bars = ["▁", "▂", "▃", "▄", "▅", "▆", "▇"]
@@ -31,15 +32,13 @@ pub fn chart_height(app: App, room: Int) -> Size {
 }
 
 pub fn draw_chart(edit frame: Frame, app: App) {
-  cell_width = ((frame.columns - min_label_width - value_width) / hours_in_day).clamp(1, 5)
-  room = frame.columns - cell_width * hours_in_day - value_width
-  var pen = Pen {
-    label_width: room.clamp(carried_width + 2, max_label_width),
-    cell_width,
-    hour: app.hour,
-  }
-
   plan = app.draft.plan
+  needed = max(least_name_width(plan.generators), 1) + 1 + carried_width
+  room_for_hours = frame.columns - max(min_label_width, needed) - value_width
+  cell_width = (room_for_hours / hours_in_day).clamp(1, 5)
+  room = frame.columns - cell_width * hours_in_day - value_width
+  var pen = Pen { label_width: max(min(room, max_label_width), needed), cell_width, hour: app.hour }
+
   balances = app.draft.sheet.hours.map(each => each.balance)
   pen.draw_hours(edit frame)
   pen.draw_power(edit frame, "Demand", plan.forecast.map(each => Int(each.demand_kw)), :usual)
@@ -140,7 +139,7 @@ fn Pen.draw_generators(edit self, edit frame: Frame, app: App) {
 fn Pen.draw_generator(edit self, edit frame: Frame, app: App, i: Size) {
   generator = app.draft.plan.generators[i]
   is_selected = i == app.row
-  name = tui.truncate(generator.name, @label_width - carried_width - 1)
+  name = shorten(generator.name, @label_width - carried_width - 1)
   frame.put(0, @row, name, Style { bold: is_selected, underline: is_selected })
   frame.put(@label_width - carried_width, @row, carried_label(generator.carried), muted)
 

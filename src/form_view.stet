@@ -3,14 +3,17 @@ import extra/term_ui as ui
 import extra/tui { Style }
 import ./app { App }
 import ./form { Entry, Subject }
+import ./shortening { shorten }
 import ./wording
 
+const dialog_width = 64
+const inner_width = dialog_width - 4  // less a border and a space on each side
 const label_width = 31
 
 pub fn show_form(edit app: App) {
   subject = app.form?.subject else return
   heading = title(app, subject)
-  ui.dialog("form {heading}", heading, width: :fixed(64), () => {
+  ui.dialog("form {heading}", heading, width: :fixed(dialog_width), () => {
     if form_fields(edit app) {
       app.submit_form()
       if app.form?.refusal is some(refusal) { ui.focus(refusal.field.name) }
@@ -23,7 +26,7 @@ pub fn show_form(edit app: App) {
 fn title(app: App, subject: Subject) -> Text {
   match subject {
     :new_generator => "New generator"
-    :generator(i) => app.draft.plan.generators[i].name
+    :generator(i) => shorten(app.draft.plan.generators[i].name, inner_width)
     :forecast(hour) => "Forecast for {wording.clock(hour)}"
     :grid => "Grid connection"
   }
@@ -55,7 +58,8 @@ fn input_row(edit entry: Entry) -> Bool {
       style: Style { bold: ui.has_focus(name) },
       width: :fixed(label_width),
     )
-    is_submitted = ui.text_input(name, edit entry.typed, placeholder: entry.current)
+    current = shorten(entry.current, inner_width - label_width)
+    is_submitted = ui.text_input(name, edit entry.typed, placeholder: current)
   })
 
   is_submitted

@@ -6,6 +6,7 @@ import ./app { App }
 import ./cost { Cost }
 import ./draft { Draft }
 import ./sheet { HourResult }
+import ./shortening { least_name_width, shorten }
 import ./wording { clock, money }
 
 table HourColumn | title: Str {
@@ -82,9 +83,35 @@ table GeneratorColumn | title: Str {
 }
 
 pub fn show_generators(edit app: App) {
+  ui.with_size((width, _) => generator_table(edit app, name_column_width(app.draft, width)))
+  ui.separator()
+  ui.label("Up to {wording.kw(app.draft.plan.grid_limit_kw)} can be imported from the grid.")
+  cost_line(app.draft.sheet.cost())
+}
+
+const column_gap = 1
+const scrollbar_width = 1
+
+// The names get the room that the figures leave, but always enough to show their ends.
+fn name_column_width(draft: Draft, table_width: Size) -> Size {
+  var room = table_width - scrollbar_width
+  for column in GeneratorColumn.all {
+    if column is :generator { continue }
+    var widest = column.title.size
+    for row in 0..draft.plan.generators.size {
+      widest = max(widest, generator_cell(draft, row, column).size)
+    }
+
+    room -= column_gap + widest
+  }
+
+  max(room, least_name_width(draft.plan.generators))
+}
+
+fn generator_table(edit app: App, name_width: Size) {
   columns = GeneratorColumn.all.map(column => {
     if column is :generator {
-      ui.TableColumn { title: column.title }
+      ui.TableColumn { title: column.title, width: :fixed(name_width) }
     } else {
       number_column(column.title)
     }
@@ -92,15 +119,11 @@ pub fn show_generators(edit app: App) {
 
   count = app.draft.plan.generators.size
   app.row = ui.table_list("generators", columns, count, app.row, (row, position) => {
-    ui.label(
-      generator_cell(app.draft, row, GeneratorColumn.all[position]),
-      align: columns[position].align,
-    )
+    column = GeneratorColumn.all[position]
+    cell = generator_cell(app.draft, row, column)
+    shown = if column is :generator { shorten(cell, name_width) } else { cell }
+    ui.label(shown, align: columns[position].align)
   })
-
-  ui.separator()
-  ui.label("Up to {wording.kw(app.draft.plan.grid_limit_kw)} can be imported from the grid.")
-  cost_line(app.draft.sheet.cost())
 }
 
 fn generator_cell(draft: Draft, row: Size, column: GeneratorColumn) -> Text {
