@@ -1,19 +1,7 @@
 # Notes
 
 ## Open questions
-- **Is the grid a source like the generators?** The spec gives its prices and no limit. Here it has
-  an import limit, takes its place in the cheapest-first order by the hour's price, and can be the
-  source that's lost. So a running generator stays at its minimum while the grid is cheaper.
-- **Is a surplus sold, or is solar cut back?** Neither: all of the solar forecast is taken, even at
-  a negative price, and a surplus is shown and earns nothing.
-- **Should a risky plan be exported?** One that breaks a minimum time isn't. One with a shortfall, a
-  surplus or a loss that can't be covered is, with warnings, since there may be no better plan.
-- **Should an export be refused while carried hours differ from the earlier plan's?** It isn't,
-  since the manager may know better. So the page can order a switch that the earlier plan makes too
-  soon, though it says at its top which generators to check.
-- **Should a running generator that this day doesn't have be stopped?** No stop is ordered, since it
-  may only have been renamed. The screen and the page say that it's missing.
-- **How alike may two names be?** They may differ only by a second space or an invisible character.
+None.
 
 ## Rules that must always hold
 1. Each hour's supply, plus its shortfall, less its surplus, is exactly its demand, in whole
@@ -22,7 +10,7 @@
 3. I never pay for dearer power while a cheaper source that's running has room to spare.
 4. An hour is called covered only if the campus could lose any one source and still meet demand.
 5. Nobody is told to stop a generator before its minimum running time, or to start one before its
-   minimum resting time, counting the hours carried over from yesterday.
+   minimum resting time, counting the hours carried over from yesterday, and every day as 24 hours.
 6. The instructions have every start and stop in the plan, once and in order, and no others. They
    have no row that changes nothing, apart from the loads at 00:00, and never ask for a load outside
    a generator's range.
@@ -36,6 +24,10 @@
 12. A figure that's missing from a plan's file is never taken for 0.
 
 ## Other rules
+- The grid is a source with an import limit, and can be the one that's lost. It takes its place in
+  the cheapest-first order by the hour's price.
+- All of the solar forecast is taken, even at a negative price. A surplus is shown, and earns
+  nothing.
 - The largest source is the one with the most capacity in that hour. The grid's is its limit, and
   solar's is its forecast.
 - Only running generators count as cover, and they and the grid can be raised to their maximum at
@@ -54,6 +46,10 @@
   ones.
 - The screen and the page also name a generator that this day doesn't have, if the earlier plan
   leaves it running or with a rest to finish. So renaming a running one brings a warning that day.
+  No stop is ordered for it.
+- Only a broken minimum time blocks an export. A shortfall, a surplus or a loss that can't be
+  covered brings a warning. So do carried hours that differ from the earlier plan's, since the
+  manager may know what really happened.
 - The screen names three such doubts, and counts the rest. The page begins with them all.
 - On a day when the clocks change, the page says so before any doubts, and that counts as one of the
   export's warnings.
@@ -77,7 +73,7 @@
   day that has a plan still opens, with a warning, if the plan before or after it is damaged.
 - A plan that leaves out any hour's demand, solar or price is damaged, even if `--forecast` would
   replace it. The message names the file and the first missing figure.
-- Generators' names have to differ by more than their capitals.
+- Generators' names need only differ by more than their capitals.
 - The chart and the table of generators always make room for both ends of a name. The chart's hours
   get narrower for that, and the table's figures are cut short, with "…", if they no longer fit.
  to 999,999 kW, times are 0 to 99,999 hours, and a start costs up to 999,999,999.99.
