@@ -76,5 +76,5 @@ None.
 - Generators' names need only differ by more than their capitals.
 - The chart and the table of generators always make room for both ends of a name. The chart's hours
   get narrower for that, and the table's figures are cut short, with "…", if they no longer fit.
- to 999,999 kW, times are 0 to 99,999 hours, and a start costs up to 999,999,999.99.
+- Power is 0 to 999,999 kW, times are 0 to 99,999 hours, and a start costs up to 999,999,999.99.
   Costs per kilowatt-hour have four places and go up to 9,999.9999. Only the grid's can be negative.
