@@ -22,6 +22,11 @@ None.
 11. Operators who do only what the page says have every generator at exactly the load that the sheet
     costed, in all 24 hours.
 12. A figure that's missing from a plan's file is never taken for 0.
+13. A generator is never running in an hour marked out of service, or off in one marked must-run,
+    whatever I press.
+14. A suggestion never breaks a minimum time. If my plan broke none, the suggestion is never worse
+    than it.
+15. A schedule is called the best only if no allowed schedule is better.
 
 ## Other rules
 - The grid is a source with an import limit, and can be the one that's lost. It takes its place in
@@ -78,3 +83,26 @@ None.
   get narrower for that, and the table's figures are cut short, with "…", if they no longer fit.
 - Power is 0 to 999,999 kW, times are 0 to 99,999 hours, and a start costs up to 999,999,999.99.
   Costs per kilowatt-hour have four places and go up to 9,999.9999. Only the grid's can be negative.
+- `o` marks an hour out of service and turns it off, and `r` marks it must-run and turns it on.
+  Either replaces the other. On an hour that has that mark, the key clears it from there to the end
+  of its unbroken stretch, and leaves on and off alone.
+- Space refuses a marked hour. `H` and `L` copy a mark along with the state, and refuse to enter a
+  marked hour unless they come from the same mark. A refusal says why, and the cursor stays put.
+- A mark may break a minimum time, as a toggle may. Marks are saved, undone and redone, and survive
+  editing the generator.
+- A generator that's out of service at 23:00 is marked so for all of a new day begun from that plan,
+  however many days later. No other mark carries over, and a day that has a plan keeps its own.
+- Above its table, the page has a line for each stretch out of service, by generator and then by
+  time. Those lines aren't warnings. Must-run marks aren't on the page.
+- A plan's file that has no marks opens with none. One whose marks contradict its on and off is
+  damaged.
+- `s` replaces the on-and-off grid, and nothing else, as one step to undo, or none if nothing
+  changes. It keeps every mark and minimum time, counting the plan's own carried hours.
+- Summed over the day, the best schedule has the least shortfall, then the least power unmet after
+  each hour's worst loss, then the least surplus, then the lowest cost, and then the fewest cells
+  changed. The same plan always gets the same suggestion, on any computer.
+- After `s`, the screen gives the cost before and after, and counts each hour that still has a
+  problem once. It says that there may be a better schedule unless it has ruled that out.
+- `s` changes nothing, and says why, if there are no generators, more than 40, or no demand all day,
+  or if no schedule keeps some generator's marks and minimum times. It gives the first of those
+  reasons that applies, and names the first such generator.
