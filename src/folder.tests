@@ -1,8 +1,11 @@
 import file_details
 import system { FakeDisk }
+import ./generator { no_marks }
 import ./samples { campus, diesel, engine, friday }
 
 with Fs, Disk, FileInfo, FileControl = FakeDisk.new()
+
+const example_plan: [u8] = embed "../example/2027-01-08.json"
 
 test "a plan reads back as it was saved" (drawn: Plan) {
   run_as_written()
@@ -73,4 +76,23 @@ test "nothing else stands in for a figure, or for a whole hour" {
   plan.forecast[17].demand_kw = 7
   io.save("2027-01-08.json", json.encode(plan).replace(good, bad))
   expect load_plan(".", friday) fails BadPlan { .. }
+}
+
+test "a plan that was saved before there were marks has none" {
+  io.save("2027-01-08.json", example_plan)
+  expect not example_plan.contains("marks")
+  expect load_plan(".", friday) is some(plan)
+    and plan.generators.map(unit => unit.marks) == [no_marks; 4]
+}
+
+test "a mark that contradicts its hour is damage" {
+  hour = each(0, 11, 23)
+  (letter, good, bad) =
+    each(("R", "must_run", "out_of_service"), ("X", "out_of_service", "must_run"))
+  saved = plan_text(campus([diesel(""), engine(".".repeat(hour) + letter)]))
+  io.save("2027-01-08.json", saved.replace(good, bad))
+  expect load_plan(".", friday) fails BadPlan {
+    reason: "generators[1] has a mark that contradicts its on and off",
+    ..,
+  }
 }

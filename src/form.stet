@@ -80,7 +80,8 @@ pub fn Form.apply(self, edit plan: Plan) {
   match @subject {
     :new_generator => plan.generators.push(@read_generator())
     :generator(i) => {
-      plan.generators[i] = Generator { ..@read_generator(), is_on: plan.generators[i].is_on }
+      Generator { is_on, marks, .. } = plan.generators[i]
+      plan.generators[i] = Generator { ..@read_generator(), is_on, marks }
     }
     :forecast(hour) => {
       demand_kw = @read_kw(:demand_kw)

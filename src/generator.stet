@@ -1,4 +1,5 @@
-// A generator, the hours that it's planned to run, and its minimum running and resting times.
+// A generator, the hours that it's planned to run, their marks, and its minimum running and resting
+// times.
 import ./amounts { Hour, Hours, Kw, RunningCost, StartCost, hours_in_day, max_hours }
 
 pub type Name = Text where is_name(it), "must be one line that isn't blank"
@@ -11,6 +12,19 @@ fn is_name(text: Str) -> Bool {
 // The state that a generator is in at midnight, and how many whole hours it has been in it.
 pub data Carried { is_on: Bool, hours: Hours }
 
+// What the manager has fixed about an hour, which neither a toggle nor a suggestion may change.
+pub type Mark = unmarked | out_of_service | must_run
+
+pub fn Mark.allows(self, is_on: Bool) -> Bool {
+  match self {
+    :unmarked => true
+    :out_of_service => not is_on
+    :must_run => is_on
+  }
+}
+
+pub const no_marks: [Mark; hours_in_day] = [:unmarked; hours_in_day]
+
 pub data Generator {
   name: Name,
   min_kw: Kw,
@@ -21,7 +35,11 @@ pub data Generator {
   min_hours_off: Hours,
   carried: Carried,
   is_on: [Bool; hours_in_day],
-} where min_kw <= max_kw, "has a minimum output above its maximum"
+  marks: [Mark; hours_in_day] = no_marks,
+}
+  where min_kw <= max_kw, "has a minimum output above its maximum",
+    every hour in 0..hours_in_day { marks[hour].allows(is_on[hour]) },
+    "has a mark that contradicts its on and off"
 
 // The top of an hour, or the midnight that ends the day.
 type Boundary = Int where 0 <= it <= hours_in_day

@@ -57,11 +57,15 @@ test "a plan that breaks a minimum time has no page" {
 
 type Short = Int where 0 <= it <= 4
 
-// Puts off each switch until its minimum time is up, so that the plan has a page.
+// Puts off each switch until its minimum time is up, so that the plan has a page. An hour that's
+// changed loses its mark.
 fn made_lawful(drawn: Generator, name: Str, min_hours: (Short, Short)) -> Generator {
   var unit = Generator { ..drawn, name, min_hours_on: min_hours.0, min_hours_off: min_hours.1 }
   for hour in 0..hours_in_day {
-    if unit.switches_too_soon(hour) { unit.is_on[hour] = not unit.is_on[hour] }
+    if unit.switches_too_soon(hour) {
+      unit.marks[hour] = :unmarked
+      unit.is_on[hour] = not unit.is_on[hour]
+    }
   }
 
   unit

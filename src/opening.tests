@@ -3,7 +3,7 @@ import system { FakeDisk }
 import extra/term_ui as ui
 import ./amounts { hours_in_day, max_hours }
 import ./folder { save_plan }
-import ./generator { Carried, Generator }
+import ./generator { Carried, Generator, no_marks }
 import ./samples { campus, friday }
 import ./view
 
@@ -58,7 +58,7 @@ fn save_both(units: [Unit; 3], days: Days) -> time.Date {
     name: Text = if unit.change is :renamed { "New {i}" } else { names[i] }
     carried = unit.carried(days)
     is_on = [carried.is_on; hours_in_day]
-    later.generators.push(Generator { ..unit.on_friday, name, carried, is_on })
+    later.generators.push(Generator { ..unit.on_friday, name, carried, is_on, marks: no_marks })
   }
 
   save_plan(".", later)

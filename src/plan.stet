@@ -3,7 +3,7 @@ import json { Json }
 import time
 import unicode
 import ./amounts { Hour, Kw, Price, hours_in_day, max_hours }
-import ./generator { Carried, Generator, Name, is_in_state, keeps_minimums }
+import ./generator { Carried, Generator, Mark, Name, is_in_state, keeps_minimums, no_marks }
 
 // What's expected in one hour. `price` is the grid's.
 pub data Forecast { demand_kw: Kw = 0, solar_kw: Kw = 0, price: Price = 0 }
@@ -71,15 +71,29 @@ pub fn Plan.continued_on(self, date: time.Date) -> Plan {
 
   // Nothing else about a generator changes, and a new day neither starts nor stops one.
   claim every i, later in result.generators {
-    later == Generator { ..@generators[i], carried: later.carried, is_on: later.is_on }
-      and every is_on in later.is_on { is_on == @generators[i].is_on[hours_in_day - 1] }
+    later == Generator {
+      ..@generators[i],
+      carried: later.carried,
+      is_on: later.is_on,
+      marks: later.marks,
+    } and every is_on in later.is_on { is_on == @generators[i].is_on[hours_in_day - 1] }
+  }
+
+  // An outage that reaches midnight lasts all day, and no other mark carries over.
+  claim every i, later in result.generators {
+    is_out = @generators[i].marks[hours_in_day - 1] is :out_of_service
+    every mark in later.marks {
+      mark == if is_out { Mark.out_of_service } else { :unmarked }
+    }
   }
 
   hours_between = (time.days_between(@date, date) - 1) * hours_in_day
   generators = @generators.map(generator => {
     var carried = generator.carried_forward()
     carried.hours = min(carried.hours + hours_between, max_hours)
-    Generator { ..generator, carried, is_on: [carried.is_on; hours_in_day] }
+    is_out = generator.marks[hours_in_day - 1] is :out_of_service
+    marks = if is_out { [Mark.out_of_service; hours_in_day] } else { no_marks }
+    Generator { ..generator, carried, is_on: [carried.is_on; hours_in_day], marks }
   })
 
   Plan { ..Plan(date), grid_limit_kw: @grid_limit_kw, generators }

@@ -1,5 +1,5 @@
 import ./generator { Carried }
-import ./samples { campus, diesel, engine, friday }
+import ./samples { campus, diesel, engine, friday, marks }
 
 const saturday = time.Date { ..friday, day: 9 }
 const monday = time.Date { ..friday, day: 11 }
@@ -25,4 +25,11 @@ test "a name is repeated even in other capitals" {
   expect campus([engine(""), diesel("")]).repeated_name() is none
   expect campus([engine(""), Generator { ..diesel(""), name: "ENGINE" }]).repeated_name()
     == "ENGINE"
+}
+
+test "an outage at 23:00 lasts all of a new day, and no other mark carries over" {
+  evening = ".".repeat(22)
+  plan = campus([engine("R{evening}X"), diesel("{evening}XR"), diesel("{evening}X.")])
+  next = plan.continued_on(each(saturday, monday))
+  expect next.generators.map(unit => unit.marks) == [marks("X".repeat(24)), no_marks, no_marks]
 }

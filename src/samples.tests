@@ -1,14 +1,25 @@
 // Generators and plans for the other tests.
 import time
 import ./amounts { hours_in_day }
-import ./generator { Carried, Generator }
+import ./generator { Carried, Generator, Mark, no_marks }
 import ./plan { Forecast, Plan }
 
 // Reads a day such as "..###", which runs from 02:00 to 05:00. It's off in any hours left out.
+// An R is an hour that must run, and an X is one that's out of service.
 pub fn schedule(picture: Str) -> [Bool; hours_in_day] {
   var is_on = [false; hours_in_day]
-  for hour, mark in picture.bytes { is_on[hour] = mark == '#' }
+  for hour, letter in picture.bytes { is_on[hour] = letter is '#' | 'R' }
   is_on
+}
+
+pub fn marks(picture: Str) -> [Mark; hours_in_day] {
+  var found = no_marks
+  for hour, letter in picture.bytes {
+    if letter == 'R' { found[hour] = :must_run }
+    if letter == 'X' { found[hour] = :out_of_service }
+  }
+
+  found
 }
 
 pub fn engine(picture: Str, carried: Carried = Carried { is_on: false, hours: 10 }) -> Generator {
@@ -22,6 +33,7 @@ pub fn engine(picture: Str, carried: Carried = Carried { is_on: false, hours: 10
     min_hours_off: 2,
     carried,
     is_on: schedule(picture),
+    marks: marks(picture),
   }
 }
 
@@ -36,6 +48,7 @@ pub fn diesel(picture: Str) -> Generator {
     min_hours_off: 1,
     carried: Carried { is_on: false, hours: 100 },
     is_on: schedule(picture),
+    marks: marks(picture),
   }
 }
 
