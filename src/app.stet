@@ -3,7 +3,7 @@ import time
 import ./amounts { Hour, hours_in_day }
 import ./draft { Draft }
 import ./form { Form, Refusal, Subject }
-import ./generator { Carried, Generator }
+import ./generator { Carried, Generator, Mark }
 import ./handover { Doubt, Handover }
 import ./instructions { check_lines, write_instructions }
 import ./plan { Plan, has_distinct_names, has_same_name }
@@ -87,20 +87,44 @@ pub fn App.has_generators(self) -> Bool { not @draft.plan.generators.is_empty() 
 // A toggle that breaks a minimum time is allowed, since a run is built up an hour at a time.
 pub fn App.toggle(edit self) {
   if not @has_generators() { return }
-  @set_state(not @draft.plan.generators[@row].is_on[@hour])
+  generator = @draft.plan.generators[@row]
+  if generator.marks[@hour] is not :unmarked { return @refuse_marked(@hour) }
+  @set_hour(:unmarked, not generator.is_on[@hour])
 }
 
-// Moves to the hour before or after, and gives it the state of the one that the cursor left.
+// A mark may break a minimum time too.
+pub fn App.toggle_mark(edit self, mark: Mark) {
+  if not @has_generators() { return }
+  (row, hour) = (@row, @hour)
+  @draft.change(plan => plan.generators[row].toggle_mark(hour, mark))
+}
+
+// Moves to the hour before or after, and gives it the state and the mark of the one that the cursor
+// left.
 pub fn App.extend(edit self, hours: Int) {
   if not @has_generators() { return }
-  is_on = @draft.plan.generators[@row].is_on[@hour]
-  @move_cursor(hours: hours)
-  @set_state(is_on)
+  Generator { is_on, marks, .. } = @draft.plan.generators[@row]
+  from = @hour
+  to = Hour.of(from + hours) else return
+  if marks[to] is not :unmarked and marks[to] != marks[from] { return @refuse_marked(to) }
+  @hour = to
+  @set_hour(marks[from], is_on[from])
 }
 
-fn App.set_state(edit self, is_on: Bool) {
+fn App.set_hour(edit self, mark: Mark, is_on: Bool) {
   (row, hour) = (@row, @hour)
-  @draft.change(plan => plan.generators[row].is_on[hour] = is_on)
+  @draft.change(plan => plan.generators[row].set_hour(hour, mark, is_on))
+}
+
+fn App.refuse_marked(edit self, hour: Hour) {
+  generator = @draft.plan.generators[@row]
+  (meaning, key) = if generator.marks[hour] is :must_run {
+    ("must-run", "r")
+  } else {
+    ("out of service", "o")
+  }
+
+  @notice = "{generator.name} is marked {meaning} at {wording.clock(hour)}. Press {key} there to clear that."
 }
 
 pub fn App.carry_over_again(edit self) {

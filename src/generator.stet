@@ -41,8 +41,41 @@ pub data Generator {
     every hour in 0..hours_in_day { marks[hour].allows(is_on[hour]) },
     "has a mark that contradicts its on and off"
 
+// Gives an hour a mark and a state, whatever it had before.
+pub fn Generator.set_hour(edit self, hour: Hour, mark: Mark, is_on: Bool) {
+  require mark.allows(is_on)
+
+  @marks[hour] = :unmarked
+  @is_on[hour] = is_on
+  @marks[hour] = mark
+}
+
 // The top of an hour, or the midnight that ends the day.
 type Boundary = Int where 0 <= it <= hours_in_day
+
+// Where the unbroken stretch of hours that have this hour's mark ends.
+pub fn Generator.end_of_stretch(self, from: Hour) -> Boundary {
+  claim result > from and every hour in from..result { @marks[hour] == @marks[from] }
+  claim result == hours_in_day or @marks[result] != @marks[from]
+
+  for hour in from + 1..hours_in_day {
+    if @marks[hour] != @marks[from] { return hour }
+  }
+
+  hours_in_day
+}
+
+// Sets a mark and the state that goes with it. If the hour has that mark, it's cleared from there
+// to the end of its stretch instead.
+pub fn Generator.toggle_mark(edit self, at: Hour, mark: Mark) {
+  require mark is not :unmarked
+
+  if @marks[at] == mark {
+    for hour in at..@end_of_stretch(at) { @marks[hour] = :unmarked }
+  } else {
+    @set_hour(at, mark, mark is :must_run)
+  }
+}
 
 // Whether the generator is known to be in this state in an hour, which is below 0 for yesterday.
 pub spec fn is_in_state(generator: Generator, hour: Int, is_on: Bool) -> Bool {

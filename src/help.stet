@@ -6,7 +6,8 @@ import ./app { App }
 const keys: List<(Str, Str)> = [
   ("arrows, h j k l", "move; Home and End go to the ends of the day"),
   ("Space", "turn the generator on or off for the hour"),
-  ("Shift-arrow, H L", "extend a run or a rest to the left or right"),
+  ("o, r", "mark it out of service or must-run, or clear that"),
+  ("Shift-arrow, H L", "extend a run, a rest or a mark, left or right"),
   ("n", "go to the next hour that has a problem"),
   ("a, e, d", "add, edit or remove a generator"),
   ("f", "type the hour's demand, solar and price"),

@@ -159,6 +159,8 @@ fn plan_keys(edit app: App) {
   if ui.is_pressed(:end) { app.hour = hours_in_day - 1 }
   if is_typed('n') { app.go_to_next_problem() }
   if is_typed(' ') { app.toggle() }
+  if is_typed('o') { app.toggle_mark(:out_of_service) }
+  if is_typed('r') { app.toggle_mark(:must_run) }
   if is_either(:left, 'H', mods: :shift) { app.extend(-1) }
   if is_either(:right, 'L', mods: :shift) { app.extend(1) }
   if is_typed('f') { app.open_form(:forecast(app.hour)) }
