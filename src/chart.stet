@@ -3,7 +3,7 @@ import extra/tui { Color, Frame, Style }
 import ./amounts { Hour, hours_in_day }
 import ./app { App }
 import ./balance { Balance }
-import ./generator { Carried }
+import ./generator { Carried, Mark }
 import ./shortening { least_name_width, shorten }
 import ./wording { kw }
 
@@ -149,13 +149,22 @@ fn Pen.draw_generator(edit self, edit frame: Frame, app: App, i: Size) {
   @draw_row(edit frame, "", value, hour => {
     is_on = generator.is_on[hour]
     is_too_soon = generator.switches_too_soon(hour)
+    letter = mark_letter(generator.marks[hour])
     if is_selected and hour == app.hour {
       Cell {
-        text: state_label(is_on, width),
+        text: letter?.repeat(width) else state_label(is_on, width),
         style: Style { ..cursor, color: if is_too_soon { :red } else { :usual } },
       }
     } else if is_too_soon {
-      Cell { text: "!" + (if is_on { "▇" } else { " " }).repeat(width - 1), style: alarm }
+      Cell { text: too_soon_label(is_on, letter, width), style: alarm }
+    } else if letter is some(shown) {
+      rest = if is_on {
+        bar(loads[hour], generator.max_kw, width - 1, :green).text
+      } else {
+        shown.repeat(width - 1)
+      }
+
+      Cell { text: shown + rest, style: Style { color: if is_on { :green } else { :yellow } } }
     } else if is_on {
       bar(loads[hour], generator.max_kw, width, :green)
     } else {
@@ -167,6 +176,18 @@ fn Pen.draw_generator(edit self, edit frame: Frame, app: App, i: Size) {
 fn carried_label(carried: Carried) -> Text {
   hours = if carried.hours > 99 { "99+" } else { "{carried.hours}h" }
   "{if carried.is_on { "on " } else { "off" }} {hours.pad_start(3)}"
+}
+
+table mark_letter(mark: Mark) -> Str? {
+  :unmarked       => none
+  :out_of_service => "X"
+  :must_run       => "R"
+}
+
+// If there's no room for both, a mark is shown in place of the "!", since the problems are listed.
+fn too_soon_label(is_on: Bool, letter: Str?, width: Size) -> Text {
+  if letter is some(shown) and width == 1 { return shown }
+  "!" + (letter else if is_on { "▇" } else { " " }).repeat(width - 1)
 }
 
 fn state_label(is_on: Bool, width: Size) -> Text {

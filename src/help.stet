@@ -22,6 +22,7 @@ const keys: List<(Str, Str)> = [
 const marks: List<(Str, Str)> = [
   ("on 30h", "its state as yesterday ends, and for how long"),
   ("▂▄▇  ·", "running, and how hard; off"),
+  ("X  R", "marked out of service; marked must-run"),
   ("!", "started or stopped before its minimum time"),
   ("✓ ✗", "whether losing any one source could be covered"),
 ]

@@ -455,3 +455,15 @@ test "any keys leave a row as a plain model does" (keys: List<RowKey>, starts_at
     expect desk.app.draft.plan == campus([engine(row.utf8_lossy())]) and desk.app.hour == at
   }
 }
+
+test "the chart shows each mark by a letter, under the cursor too, and the help explains them" {
+  (columns, keys, row) = each(
+    (80, "j", "XXXX· R▇R▇R▇· !▇!X!R!X· "),
+    (80, "llllllll", "XXXX· R▇R▇R▇· !▇XX!R!X· "),
+    (80, "llll", "XXXX· R▇RRR▇· !▇!X!R!X· "),
+    (60, "llll", "XX·RRR·!XRX·"),
+  )
+  var desk = Desk(campus([engine("XX.RRR.#XRX"), diesel("")]), (columns, 24))
+  expect desk.press(keys).lines()[5].contains(row)
+  expect desk.press("?").contains("X  R              marked out of service; marked must-run")
+}
