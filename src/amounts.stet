@@ -6,6 +6,9 @@ pub const hours_in_day = 24
 // An hour of the day, named by the time that it begins.
 pub type Hour = Int where 0 <= it < hours_in_day
 
+// The top of an hour, or the midnight that ends the day.
+pub type Boundary = Int where 0 <= it <= hours_in_day
+
 pub const max_kw = 999_999
 pub type Kw = Int where 0 <= it <= max_kw
 

@@ -1,6 +1,6 @@
 // A generator, the hours that it's planned to run, their marks, and its minimum running and resting
 // times.
-import ./amounts { Hour, Hours, Kw, RunningCost, StartCost, hours_in_day, max_hours }
+import ./amounts { Boundary, Hour, Hours, Kw, RunningCost, StartCost, hours_in_day, max_hours }
 
 pub type Name = Text where is_name(it), "must be one line that isn't blank"
 
@@ -50,9 +50,6 @@ pub fn Generator.set_hour(edit self, hour: Hour, mark: Mark, is_on: Bool) {
   @marks[hour] = mark
 }
 
-// The top of an hour, or the midnight that ends the day.
-type Boundary = Int where 0 <= it <= hours_in_day
-
 // Where the unbroken stretch of hours that have this hour's mark ends.
 pub fn Generator.end_of_stretch(self, from: Hour) -> Boundary {
   claim result > from and every hour in from..result { @marks[hour] == @marks[from] }
@@ -75,6 +72,22 @@ pub fn Generator.toggle_mark(edit self, at: Hour, mark: Mark) {
   } else {
     @set_hour(at, mark, mark is :must_run)
   }
+}
+
+// The hours that begin a stretch out of service, in order.
+pub fn Generator.outage_starts(self) -> List<Hour> {
+  claim every hour: Hour {
+    result.has(hour)
+      == (@marks[hour] is :out_of_service
+        and (hour == 0 or @marks[hour - 1] is not :out_of_service))
+  }
+
+  var starts = List<Hour>()
+  for hour, mark in @marks {
+    if mark is :out_of_service and (hour == 0 or @marks[hour - 1] != mark) { starts.push(hour) }
+  }
+
+  starts
 }
 
 // Whether the generator is known to be in this state in an hour, which is below 0 for yesterday.

@@ -23,6 +23,8 @@ pub fn write_instructions(plan: Plan, sheet: Sheet, checks: [Text]) -> Text {
   }
 
   page.add("Running as the day begins: {names_where(plan, each => each.carried.is_on)}\n\n")
+  outages = plan.generators.flat_map(outage_lines)
+  if not outages.is_empty() { page.add("{outages.join("\n")}\n\n") }
   if not plan.generators.any(is_ever_switched) { page.add("No starts or stops.\n") }
   page.add(unicode.format_table(rows, []))
   page.add("\nRunning as it ends: {names_where(plan, each => each.is_on[hours_in_day - 1])}\n")
@@ -98,6 +100,12 @@ fn order_row(plan: Plan, sheet: Sheet, order: Order) -> List<Text> {
 }
 
 fn load_text(load: Int) -> Text { "load to {wording.kw(load)}" }
+
+fn outage_lines(generator: Generator) -> List<Text> {
+  generator.outage_starts().map(from => {
+    "Out of service: {generator.name} {clock(from)}-{clock(generator.end_of_stretch(from))}"
+  })
+}
 
 fn is_ever_switched(generator: Generator) -> Bool {
   generator.is_on.has(not generator.carried.is_on)

@@ -51,6 +51,23 @@ test "a risky plan is written with its warnings" {
     """
 }
 
+test "each stretch out of service has a line above the table, by generator and then by time" {
+  plan = idle_campus([engine("...XX.X{".".repeat(15)}XX"), diesel("XXRX")])
+  expect page_for(plan).lines()[2..13].join("\n") == """
+    Running as the day begins: none
+
+    Out of service: Engine 03:00-05:00
+    Out of service: Engine 06:00-07:00
+    Out of service: Engine 22:00-24:00
+    Out of service: Diesel 00:00-02:00
+    Out of service: Diesel 03:00-04:00
+
+    02:00  START  Diesel  load to 100 kW
+    03:00  STOP   Diesel
+
+    """
+}
+
 test "a plan that breaks a minimum time has no page" {
   expect page_for(campus([engine("##")])) fails TooSoon { hour: 2, generator: 0 }
 }
@@ -86,6 +103,21 @@ test "an operator who has only the page runs the plan, and is warned of each bad
   expect is_on == units.map(unit => unit.carried.is_on)
   expect orders.contains("No starts or stops.")
     == units.all(unit => unit.is_on.all(each => each == unit.carried.is_on))
+
+  for unit in units {
+    var marked = List<Int>()
+    for line in orders.lines() {
+      times = line.strip_prefix("Out of service: {unit.name} ") else continue
+      (some(from), some(to)) =
+        (times[..2].to_int(), times[6..8].to_int()) else panic("they're times")
+      expect from < to and marked.all(hour => hour < from - 1)
+      for hour in from..to { marked.push(hour) }
+    }
+
+    expect marked == List
+      .filled_by(hours_in_day, hour => hour)
+      .filter(hour => unit.marks[hour] is :out_of_service)
+  }
 
   // Nobody knows the load of one that was left running, until the page gives it.
   var loads: List<Int?> = is_on.map(is_running => if is_running { none } else { some(0) })

@@ -1,7 +1,7 @@
 // How amounts and problems are put into words, on the screen and in the instructions alike.
 import time
 import zone
-import ./amounts { Hour, Money }
+import ./amounts { Boundary, Hour, Money }
 import ./balance { Balance, Source }
 import ./generator { Carried, Generator }
 import ./plan { Plan }
@@ -9,7 +9,7 @@ import ./sheet { Problem, Sheet }
 
 pub const clock_change = "The clocks change on this day, but it's planned as 24 hours."
 
-pub fn clock(hour: Hour) -> Text { "{hour.zero_pad(2)}:00" }
+pub fn clock(hour: Boundary) -> Text { "{hour.zero_pad(2)}:00" }
 
 pub fn day(date: time.Date) -> Text { "{zone.format("%a", date.start_of_day())} {date}" }
 
