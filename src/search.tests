@@ -1,0 +1,40 @@
+import ./generator { Mark }
+import ./model { best_rank, random_plan, rank_of }
+import ./routes { find_routes }
+
+// Returns none if a generator has no route.
+fn optimized(plan: Plan, group: [Size]) -> Plan? {
+  var routes = List<Routes>(), found = copy plan
+  for generator in plan.generators { routes.push(try find_routes(generator)) }
+  var search = Search(plan, routes)
+  search.optimize(group)
+  for row, edit generator in found.generators { generator.is_on = search.schedule(row) }
+  found
+}
+
+test "a whole plan gets the plain search's score" (seed: u64) {
+  for (count, longest_minimum) in [(1, 30), (2, 9), (3, 3), (5, 1)] {
+    plan = random_plan(seed, count, longest_minimum)
+    found = optimized(plan, List.filled_by(count, row => row))
+    expect found.map(each => rank_of(each, plan)) == best_rank(plan)
+  }
+}
+
+// To the plain search, a generator that's marked all day is one that can't be changed.
+test "a group gets its best hours beside the others" (seed: u64) {
+  var plan = random_plan(seed, 4, 4)
+  for row in [0, 2] {
+    edit other = plan.generators[row]
+    (other.min_hours_on, other.min_hours_off) = (0, 0)
+  }
+
+  found = optimized(plan, [3, 1]) else return
+  for row in [0, 2] {
+    edit other = plan.generators[row]
+    expect found.generators[row] == other
+    other.marks =
+      arrays.map(other.is_on, is_on => if is_on { Mark.must_run } else { :out_of_service })
+  }
+
+  expect rank_of(found, plan) == best_rank(plan)
+}
