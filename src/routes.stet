@@ -69,7 +69,7 @@ pub fn find_routes(generator: Generator) -> Routes? {
 
 fn position(stances: [Stance], wanted: Stance?) -> Size? { stances.find(try wanted) }
 
-// The most junctions that any boundary has.
-pub fn Routes.width(self) -> Size {
-  @at.map(junctions => junctions.size).max() else panic("a day has hours")
+// The one or two states that the generator can be in during an hour.
+pub fn Routes.states_in(self, hour: Hour) -> List<Bool> {
+  [false, true].filter(is_on => @at[hour + 1].any(junction => junction.is_on == is_on))
 }

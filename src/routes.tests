@@ -80,5 +80,5 @@ test "minimum times of up to 8 hours never need more than 16 junctions" {
     min_hours_off: each(0..9),
   }
 
-  expect find_routes(generator) is some(routes) and routes.width() <= 16
+  expect find_routes(generator) is some(routes) and routes.at.all(junctions => junctions.size <= 16)
 }

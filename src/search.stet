@@ -44,6 +44,28 @@ pub fn Search.schedule(self, row: Size) -> [Bool; hours_in_day] {
   arrays.map(@current, running => is_running(running, row))
 }
 
+// Scoring an hour takes about as long, for each of the plan's generators, as this many entries do.
+const scoring_work = 5.0
+
+// How long `optimize` would take, counted in entries of its tables. It's a float since it can be
+// far beyond an Int.
+pub fn Search.work(self, group: [Size]) -> F64 {
+  var total = 0.0, entries = 1.0
+  for hour in 0..hours_in_day {
+    var sets = 1.0
+    for row in group {
+      routes = @routes[row]
+      entries = entries / F64(routes.at[hour].size) * F64(routes.at[hour + 1].size)
+      sets *= F64(routes.states_in(hour).size)
+      total += entries
+    }
+
+    total += entries + sets * scoring_work * F64(@routes.size)
+  }
+
+  total
+}
+
 // `group` has the members' rows. Afterward, each of them keeps its marks and minimum times.
 pub fn Search.optimize(edit self, group: [Size]) {
   var sizes = group.map(row => @routes[row].at[hours_in_day].size)
@@ -79,13 +101,16 @@ fn Search.add_hour(edit self, edit scores: [Score], group: [Size], hour: Hour) {
   // Many entries have the same members running, so each such set is scored once.
   var sets: List<Running> = [@current[hour]], set_of_entry: List<Int> = [0]
   for row in group {
+    states = @routes[row].states_in(hour)
     var more_sets = List<Running>(), more_entries = List<Int>()
     for set in sets {
-      more_sets.extend([with_state(set, row, false), with_state(set, row, true)])
+      for is_on in states { more_sets.push(with_state(set, row, is_on)) }
     }
 
     for set in set_of_entry {
-      for junction in @routes[row].at[hour + 1] { more_entries.push(2 * set + Int(junction.is_on)) }
+      for junction in @routes[row].at[hour + 1] {
+        more_entries.push(states.size * set + Int(junction.is_on != states[0]))
+      }
     }
 
     (sets, set_of_entry) = (more_sets, more_entries)

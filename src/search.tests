@@ -1,6 +1,7 @@
 import ./generator { Mark }
 import ./model { best_rank, random_plan, rank_of }
 import ./routes { find_routes }
+import ./samples { campus, diesel }
 
 // Returns none if a generator has no route.
 fn optimized(plan: Plan, group: [Size]) -> Plan? {
@@ -37,4 +38,21 @@ test "a group gets its best hours beside the others" (seed: u64) {
   }
 
   expect rank_of(found, plan) == best_rank(plan)
+}
+
+fn work_for(generators: [Generator]) -> F64 {
+  search = Search(campus(generators), generators.filter_map(find_routes))
+  search.work(List.filled_by(generators.size, row => row))
+}
+
+test "generators that have no choice add little work" {
+  generators = [diesel("")] + List.filled(39, diesel("X".repeat(24)))
+  expect work_for(generators) < 20_000.0
+  expect optimized(campus(generators), List.filled_by(40, row => row)) is some(found)
+    and found.generators == [diesel("#".repeat(24))] + generators[1..]
+}
+
+test "the work counts a table that's only large partway through an hour" {
+  (early, late) = (diesel("." + "X".repeat(23)), diesel("X." + "X".repeat(22)))
+  expect work_for(List.filled(15, late) + List.filled(15, early)) > F64(1 << 30)
 }
