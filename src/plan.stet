@@ -21,6 +21,8 @@ pub fn Plan.new(date: time.Date) -> Plan {
   Plan { date, grid_limit_kw: 0, forecast: [Forecast {}; hours_in_day], generators: [] }
 }
 
+pub fn Plan.has_demand(self) -> Bool { @forecast.any(hour => hour.demand_kw > 0) }
+
 pub spec fn has_same_name(a: Generator, b: Generator) -> Bool {
   unicode.name_key(a.name) == unicode.name_key(b.name)
 }

@@ -88,7 +88,7 @@ fn status_line(app: App) {
     ui.text("Not saved: {problem}", style: Style { color: :red, bold: true })
   }
 
-  if app.draft.plan.forecast.all(hour => hour.demand_kw == 0) {
+  if not app.draft.plan.has_demand() {
     warn("There's no demand yet. Press f to type it, or start with --forecast FILE.")
   }
 
