@@ -7,6 +7,7 @@ import ./generator { Carried, Generator, Mark }
 import ./handover { Doubt, Handover }
 import ./instructions { check_lines, write_instructions }
 import ./plan { Plan, has_distinct_names, has_same_name }
+import ./suggestion { suggest }
 import ./switching { TooSoon }
 import ./wording
 
@@ -125,6 +126,20 @@ fn App.refuse_marked(edit self, hour: Hour) {
   }
 
   @notice = "{generator.name} is marked {meaning} at {wording.clock(hour)}. Press {key} there to clear that."
+}
+
+pub fn App.take_suggestion(edit self) {
+  found = suggest(@draft.plan) catch reason {
+    @notice = "No suggestion: {wording.no_suggestion(@draft.plan, reason)}"
+    return
+  }
+
+  outcome = wording.suggested(found.plan != @draft.plan, found.is_best)
+  before = wording.money(@draft.sheet.cost().total())
+  @draft.change(plan => plan = found.plan)
+  after = wording.money(@draft.sheet.cost().total())
+  left = wording.hours_with_problems(@draft.sheet.problems(@draft.plan))
+  @notice = "{outcome}\nCost {before} before, {after} after. {left}"
 }
 
 pub fn App.carry_over_again(edit self) {

@@ -467,3 +467,37 @@ test "the chart shows each mark by a letter, under the cursor too, and the help 
   expect desk.press(keys).lines()[5].contains(row)
   expect desk.press("?").contains("X  R              marked out of service; marked must-run")
 }
+
+test "s works on any screen, as one step, and counts an hour's problems once" {
+  var desk = Desk(busy_day())
+  screen = desk.press("{each(1..=4)}s")
+  after = desk.app.draft.sheet.cost().total().text().with_commas()
+  expect screen.lines().last_items(3)[..2] == [
+    "Suggested the best schedule. Press u to undo.",
+    "Cost 4,480.00 before, {after} after. 2 hours still have problems.",
+  ]
+  expect desk.app.draft.sheet.problems(desk.app.draft.plan).map(problem => problem.hour)
+    == [1, 3, 3]
+
+  suggested = desk.app.draft.plan
+  expect desk.press("s").contains("Nothing changed. This is already the best schedule.")
+  expect desk.press("u").contains("Undone.") and desk.app.draft.plan == busy_day()
+  expect desk.press("U").contains("Redone.") and desk.app.draft.plan == suggested
+}
+
+test "s says why there's no suggestion, and changes nothing" {
+  (generators, reason): (List<Generator>, Str) = each(
+    ([], "there are no generators."),
+    (List.filled(41, diesel("")), "there are more than 40 generators."),
+    ([diesel(""), engine("XRX")], "Engine can't keep both its marks and its minimum times."),
+  )
+  var desk = Desk(campus(generators))
+  expect desk.press("s").contains("No suggestion: {reason}") and desk.app.draft.revision == 0
+}
+
+test "s does nothing behind the help or a form" {
+  var desk = Desk(busy_day())
+  expect desk.press("?s").contains("suggest the day's schedule")
+  _ = desk.press("{escape}es")
+  expect desk.app.draft.revision == 0
+}

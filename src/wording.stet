@@ -6,6 +6,7 @@ import ./balance { Balance, Source }
 import ./generator { Carried, Generator }
 import ./plan { Plan }
 import ./sheet { Problem, Sheet }
+import ./suggestion { NoSuggestion, max_generators }
 
 pub const clock_change = "The clocks change on this day, but it's planned as 24 hours."
 
@@ -63,5 +64,30 @@ pub fn problem_text(plan: Plan, sheet: Sheet, problem: Problem) -> Text {
     :shortfall => "Supply is {kw(balance.shortfall)} short of demand."
     :uncovered => worst_loss(plan, balance)
     :surplus => "Supply is {kw(balance.surplus)} over demand."
+  }
+}
+
+pub table suggested(has_changed: Bool, is_best: Bool) -> Str {
+  true  | true  => "Suggested the best schedule. Press u to undo."
+  true  | false => "Suggested a schedule, but there may be a better one. Press u to undo."
+  false | true  => "Nothing changed. This is already the best schedule."
+  false | false => "Nothing changed. No better schedule was found, but there may be a better one."
+}
+
+pub fn hours_with_problems(problems: [Problem]) -> Text {
+  match Set.of(problems.map(problem => problem.hour)).size {
+    0 => "No hours have problems."
+    1 => "1 hour still has problems."
+    count => "{count} hours still have problems."
+  }
+}
+
+pub fn no_suggestion(plan: Plan, reason: NoSuggestion) -> Text {
+  match reason {
+    :no_generators => "there are no generators."
+    :too_many_generators => "there are more than {max_generators} generators."
+    :no_demand => "there's no demand in any hour."
+    :impossible(row) =>
+      "{plan.generators[row].name} can't keep both its marks and its minimum times."
   }
 }
