@@ -1,4 +1,5 @@
 // Suggests a schedule for the day. The search proposes one, and it's checked before it's given out.
+import random
 import ./amounts { hours_in_day }
 import ./generator { Generator }
 import ./plan { Plan }
@@ -70,8 +71,30 @@ fn search_within(edit search: Search, max_work: F64) -> Bool {
     return true
   }
 
+  // After this, every minimum time is kept, so no later group can make the schedule worse.
   for row in rows { search.optimize([row]) }
+  improve(edit search, rows, max_work)
   false
+}
+
+// Fewer and larger groups leave many of 40 generators untried together, and smaller ones get stuck.
+const least_groups = 400.0
+
+// Plans one group of generators after another, until the work is used up. The seed is fixed, so
+// that a plan always gets the same groups.
+fn improve(edit search: Search, rows: [Size], max_work: F64) {
+  var rng = random.new(1), order = copy rows, work_left = max_work
+  loop {
+    rng.shuffle(edit order)
+    var size = min(2, order.size)
+    while size < order.size and search.work(order[..size + 1]) <= max_work / least_groups {
+      size += 1
+    }
+
+    work_left -= search.work(order[..size])
+    if work_left < 0.0 { return }
+    search.optimize(order[..size])
+  }
 }
 
 fn breaks_a_minimum(plan: Plan) -> Bool {

@@ -1,7 +1,10 @@
+import json
 import ./generator { Carried, no_marks }
 import ./model { best_rank, random_plan, rank_of }
 import ./plan { Forecast }
 import ./samples { campus, diesel, engine }
+
+const example_plan: [u8] = embed "../example/2027-01-08.json"
 
 test "a refusal gives the first reason that applies" {
   stuck = engine("XRX")
@@ -84,4 +87,33 @@ test "five generators whose minimum times are 8 hours or less are always searche
 
   search = Search(campus(List.filled(5, diesel(""))), List.filled(5, widest))
   expect search.work([0, 1, 2, 3, 4]) <= usual_work
+}
+
+test "a plan that's too large to search keeps its minimum times, and only gets better" (seed: u64) {
+  var plan = random_plan(seed, 12, 10)
+  plan.generators.retain(generator => find_routes(generator) is not none)
+  first = suggest(plan, 0.0).plan
+  second = suggest(first, 100_000.0).plan
+  for found in [first, second] {
+    expect not Sheet(found).problems(found).any(problem => problem.fault is :too_soon(_))
+  }
+
+  expect rank_of(second, first) <= rank_of(first, first)
+  expect suggest(first, 100_000.0).plan == second
+}
+
+// test/suggestion_time.py gives this plan all of the usual work.
+test "three of each of the example's generators cost no more than 21,400" {
+  var plan = json.decode<Plan>(example_plan)
+  plan.generators = plan.generators.flat_map(generator => List.filled(3, generator))
+  plan.grid_limit_kw *= 3
+  for edit hour in plan.forecast {
+    hour.demand_kw *= 3
+    hour.solar_kw *= 3
+  }
+
+  found = suggest(plan, usual_work / 50.0)
+  sheet = Sheet(found.plan)
+  expect sheet.problems(found.plan).is_empty() and not found.is_best
+  expect sheet.cost().total() <= 21_400
 }
