@@ -1,17 +1,14 @@
 #!/usr/bin/env python3
 """Runs the built program on 1,000 generators whose numbers reach their limits, and compares its
 cost and its exported instructions with a model that's written from the spec."""
-import fcntl
 import json
 import os
-import pty
 import random
 import re
 import signal
-import struct
-import subprocess
-import termios
 from decimal import ROUND_HALF_UP, Decimal
+
+from on_terminal import run
 
 signal.alarm(120)
 rng = random.Random(1)
@@ -81,26 +78,6 @@ def model():
     return cost, orders, warnings
 
 
-def run(keys):
-    """Types the keys once the screen is up, and returns all that was drawn."""
-    keyboard, terminal = pty.openpty()
-    fcntl.ioctl(terminal, termios.TIOCSWINSZ, struct.pack("4H", 50, 160, 0, 0))
-    command = [os.environ["PROGRAM"], "plans", "--date", "2027-01-08", "--forecast", "forecast.csv"]
-    program = subprocess.Popen(command, stdin=terminal, stdout=terminal)
-    os.close(terminal)
-    drawn = b""
-    while b"quit" not in drawn:
-        drawn += os.read(keyboard, 65536)
-    os.write(keyboard, keys)
-    try:
-        while chunk := os.read(keyboard, 65536):
-            drawn += chunk
-    except OSError:
-        pass  # This is how Linux says that the program has closed the terminal.
-    assert program.wait() == 0
-    return drawn.decode()
-
-
 os.mkdir("plans")
 with open("plans/2027-01-08.json", "w") as file:
     blank = {"demand_kw": 0, "solar_kw": 0, "price": 0}
@@ -110,7 +87,7 @@ with open("forecast.csv", "w") as file:
     file.write("hour,demand_kw,solar_kw,price\n")
     file.writelines(f"{hour},{a},{b},{c}\n" for hour, (a, b, c) in enumerate(forecast))
 
-screen = run(b"x2341jl xq")
+screen = run(b"x2341jl xq", "--forecast", "forecast.csv")
 cost, _, _ = model()
 assert f"Cost {cost:,}" in screen, cost
 
