@@ -13,7 +13,7 @@ import ./app { App }
 import ./folder { lock_folder, plan_text }
 import ./forecast_csv { read_forecast }
 import ./opening { open_day }
-import ./saving { autosave, export, reread_export, save_changes }
+import ./saving { autosave, export, reread_export, save_and_suggest, save_changes }
 import ./view
 import ./wording
 
@@ -49,7 +49,12 @@ const screen_options = ui.Options { uses_mouse: false, uses_alt: false }
 fn run_on_screen(folder: Path, edit app: App) -> ui.Ending {
   (ending, received) = terminal.full_screen(time_to_stop, screen => with ScreenIo = screen.io() {
     ui.run(edit app, screen_options, (edit draft, edit provider) => with ui.View = edit provider {
-      if view.show(edit draft) { export(folder, edit draft) }
+      match view.show(edit draft) {
+        :nothing => {}
+        :export => export(folder, edit draft)
+        :suggestion => save_and_suggest(folder, edit draft)
+      }
+
       autosave(folder, edit draft)
     })
   })

@@ -724,3 +724,13 @@ test "s on a new day with no forecast writes no file" with scenarios {
     expect read_file("plans/2027-01-09.json") is none
   })
 }
+
+test "a change that's typed just before s doesn't wait for the search to be saved" with scenarios {
+  with_friday_planned(() => {
+    app = launch(on_friday, "Engine")
+    app.type_text("jos")
+    wait(10ms)
+    power_loss()
+    expect saved_friday() == campus([engine("###"), diesel("X")])
+  })
+}

@@ -25,9 +25,17 @@ fn save(folder: Path, edit app: App) {
 // Planning goes on after a failure, and the save is tried again.
 pub fn autosave(folder: Path, edit app: App) {
   period = if app.save_problem is none { save_delay } else { retry_interval }
-  if app.needs_saving() and ui.every("save", period) {
-    save_changes(folder, edit app) catch e { app.save_problem = "{e}" }
-  }
+  if app.needs_saving() and ui.every("save", period) { try_to_save(folder, edit app) }
+}
+
+fn try_to_save(folder: Path, edit app: App) {
+  save_changes(folder, edit app) catch e { app.save_problem = "{e}" }
+}
+
+// The search holds up autosave's timer, so a change that's waiting for that is saved first.
+pub fn save_and_suggest(folder: Path, edit app: App) {
+  try_to_save(folder, edit app)
+  app.take_suggestion()
 }
 
 // The plan is saved first, even if it's unchanged, since the next day is carried over from it.

@@ -25,9 +25,11 @@ table key_hints(tab: Tab) -> Str {
   :instructions => "Up/Down scroll"
 }
 
-// This runs again after every key or timer, so the state changes only inside a handler. Returns
-// true when the user asks for an export.
-pub fn show(edit app: App) -> Bool {
+// What the user has asked for that needs the folder.
+pub type Request = nothing | export | suggestion
+
+// This runs again after every key or timer, so the state changes only inside a handler.
+pub fn show(edit app: App) -> Request {
   title_bar(app)
   ui.separator()
   match app.tab {
@@ -50,7 +52,7 @@ pub fn show(edit app: App) -> Bool {
   status_line(app)
   show_form(edit app)
   show_help(edit app)
-  is_typed('x')
+  if is_typed('x') { :export } else if is_typed('s') { :suggestion } else { :nothing }
 }
 
 fn show_instructions(app: App) {
@@ -145,7 +147,6 @@ fn common_keys(edit app: App) {
   if is_typed('a') { app.open_form(:new_generator) }
   if is_typed('g') { app.open_form(:grid) }
   if is_typed('c') { app.carry_over_again() }
-  if is_typed('s') { app.take_suggestion() }
   if is_typed('u') { app.undo() }
   if is_typed('U') { app.redo() }
   if is_typed('?') { app.shows_help = true }

@@ -22,7 +22,11 @@ fn Desk.new(plan: Plan, size: (Int, Int) = (80, 24)) -> Desk {
 // Types the keys, and returns what's then on the screen.
 fn Desk.press(edit self, keys: Str) -> Text {
   @session.send_keys(keys, uses_alt: false)
-  @session.render((edit provider) => with ui.View = edit provider { _ = show(edit @app) }).text()
+  @session
+    .render((edit provider) => with ui.View = edit provider {
+      if show(edit @app) is :suggestion { @app.take_suggestion() }
+    })
+    .text()
 }
 
 fn busy_day() -> Plan {
