@@ -7,8 +7,8 @@ import ./generator { Carried, Generator, Mark }
 import ./handover { Doubt, Handover }
 import ./instructions { check_lines, write_instructions }
 import ./plan { Plan, has_distinct_names, has_same_name }
-import ./suggestion { suggest }
-import ./switching { TooSoon }
+import ./suggestion { differs_only_in_schedule, suggest }
+import ./switching { TooSoon, keeps_all_minimums }
 import ./wording
 
 pub type Tab = plan | hours | generators | instructions
@@ -129,6 +129,9 @@ fn App.refuse_marked(edit self, hour: Hour) {
 }
 
 pub fn App.take_suggestion(edit self) {
+  claim differs_only_in_schedule(@draft.plan, old @draft.plan)
+  claim @draft.plan == old @draft.plan or keeps_all_minimums(@draft.plan)
+
   found = suggest(@draft.plan) catch reason {
     @notice = "No suggestion: {wording.no_suggestion(@draft.plan, reason)}"
     return
@@ -137,6 +140,7 @@ pub fn App.take_suggestion(edit self) {
   outcome = wording.suggested(found.plan != @draft.plan, found.is_best)
   before = wording.money(@draft.sheet.cost().total())
   @draft.change(plan => plan = found.plan)
+  prove @draft.plan == found.plan
   after = wording.money(@draft.sheet.cost().total())
   left = wording.hours_with_problems(@draft.sheet.problems(@draft.plan))
   @notice = "{outcome}\nCost {before} before, {after} after. {left}"

@@ -41,6 +41,12 @@ pub data Generator {
     every hour in 0..hours_in_day { marks[hour].allows(is_on[hour]) },
     "has a mark that contradicts its on and off"
 
+// What the manager relies on a mark for.
+pub proof fn marks_are_obeyed(generator: Generator, hour: Hour) {
+  claim if generator.marks[hour] is :out_of_service { not generator.is_on[hour] }
+  claim if generator.marks[hour] is :must_run { generator.is_on[hour] }
+}
+
 // Gives an hour a mark and a state, whatever it had before.
 pub fn Generator.set_hour(edit self, hour: Hour, mark: Mark, is_on: Bool) {
   require mark.allows(is_on)

@@ -39,6 +39,18 @@ pub fn suggest(plan: Plan, max_work: F64 = usual_work) -> Suggestion {
     result.plan == plan or day_score(Sheet(result.plan)) < day_score(Sheet(plan))
   }
 
+  spec count = plan.generators.size
+  spec is_idle = every hour in plan.forecast { hour.demand_kw == 0 }
+  claim if succeeds { 1 <= count <= 40 and not is_idle }
+  claim if fails NoSuggestion(reason) {
+    match reason {
+      :no_generators => count == 0
+      :too_many_generators => count > 40
+      :no_demand => is_idle
+      :impossible(row) => row < count
+    }
+  }
+
   if plan.generators.is_empty() { fail NoSuggestion.no_generators }
   if plan.generators.size > max_generators { fail NoSuggestion.too_many_generators }
   if not plan.has_demand() { fail NoSuggestion.no_demand }
