@@ -103,6 +103,7 @@ None.
   changed. The same plan always gets the same suggestion, on any computer.
 - After `s`, the screen gives the cost before and after, and counts each hour that still has a
   problem once. It says that there may be a better schedule unless it has ruled that out.
+- The screen waits while `s` works. Where there may be a better schedule, a second `s` may find one.
 - `s` changes nothing, and says why, if there are no generators, more than 40, or no demand all day,
   or if no schedule keeps some generator's marks and minimum times. It gives the first of those
   reasons that applies, and names the first such generator.
