@@ -3,7 +3,6 @@
 // It works back from midnight. A table has an entry for each combination of the members' junctions,
 // with the first member's changing slowest, and holds the best score for the rest of the day from
 // there. It goes back an hour one member at a time, so that an entry has only two choices.
-import arrays
 import ./amounts { Hour, hours_in_day }
 import ./balance { balance_hour }
 import ./cost { Cost, hour_cost }
@@ -41,7 +40,9 @@ pub fn Search.new(plan: Plan, take routes: List<Routes>) -> Search {
 }
 
 pub fn Search.schedule(self, row: Size) -> [Bool; hours_in_day] {
-  arrays.map(@current, running => is_running(running, row))
+  var is_on = [false; hours_in_day]
+  for hour, running in @current { is_on[hour] = is_running(running, row) }
+  is_on
 }
 
 // Scoring an hour takes about as long, for each of the plan's generators, as this many entries do.

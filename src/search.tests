@@ -1,4 +1,3 @@
-import ./generator { Mark }
 import ./model { best_rank, random_plan, rank_of }
 import ./routes { find_routes }
 import ./samples { campus, diesel }
@@ -33,8 +32,9 @@ test "a group gets its best hours beside the others" (seed: u64) {
   for row in [0, 2] {
     edit other = plan.generators[row]
     expect found.generators[row] == other
-    other.marks =
-      arrays.map(other.is_on, is_on => if is_on { Mark.must_run } else { :out_of_service })
+    for hour, is_on in copy other.is_on {
+      other.marks[hour] = if is_on { :must_run } else { :out_of_service }
+    }
   }
 
   expect rank_of(found, plan) == best_rank(plan)

@@ -1,5 +1,4 @@
 // A Session runs the view with no terminal.
-import arrays
 import ./amounts { Hour, Kw, max_hours }
 import ./cover { Cover }
 import ./generator { Carried, Generator }
@@ -347,7 +346,11 @@ test "every screen shows both ends of any name, whatever figures are beside it" 
   (head, tail) = ("A{spelled(first)}", "{spelled(last)}Z")
   name = "{head}{middle.0.text.repeat(middle.1 % 100)}{tail}"
   carried = Carried { ..drawn.carried, is_on: true }
-  kept = arrays.map(drawn.marks, mark => if mark is :must_run { mark } else { :unmarked })
+  var kept = drawn.marks
+  for edit mark in kept {
+    if mark is :out_of_service { mark = :unmarked }
+  }
+
   plan = campus([Generator { ..drawn, name, carried, is_on: [true; hours_in_day], marks: kept }])
   for columns in [80, 80 + Int(extra_columns)] {
     var desk = Desk(plan, (columns, 24))
