@@ -1,7 +1,9 @@
 # Notes
 
 ## Open questions
-None.
+- Should `y` give way to this day's marks? Its ticket asks for all 24 hours and doesn't mention
+  marks, but copying over one could break rule 13. So a marked hour stays as it is, and the screen
+  says so. To have it copied, clear the mark and press `y` again.
 
 ## Rules that must always hold
 1. Each hour's supply, plus its shortfall, less its surplus, is exactly its demand, in whole
@@ -27,6 +29,9 @@ None.
 14. A suggestion never breaks a minimum time. If my plan broke none, the suggestion is never worse
     than it.
 15. A schedule is called the best only if no allowed schedule is better.
+16. `y` never changes the earlier plan, or this day's forecast, grid limit, generators' figures or
+    carried hours.
+17. After a `y` that changed something, one `u` brings back exactly the plan that I had.
 
 ## Other rules
 - The grid is a source with an import limit, and can be the one that's lost. It takes its place in
@@ -107,3 +112,11 @@ None.
 - `s` changes nothing, and says why, if there are no generators, more than 40, or no demand all day,
   or if no schedule keeps some generator's marks and minimum times. It gives the first of those
   reasons that applies, and names the first such generator.
+- `y` gives each generator the on and off that the earlier plan has for one of its name, ignoring
+  capitals, in every hour that isn't marked today. That's the plan that hours are carried over from,
+  as it was when the program started. Its marks aren't copied, and no other generator changes.
+- `y` is one step to undo, or none if nothing changes. It may break a minimum time, as a toggle may.
+- After `y`, the screen names the earlier plan's date, and gives the costs and the problems as after
+  `s`. It also counts the marked hours that differ from the earlier plan, over all the generators.
+- `y` changes nothing if there's no earlier plan, or if that can't be read, and says which. It never
+  falls back on an older plan.
