@@ -30,7 +30,7 @@ const marks: List<(Str, Str)> = [
 
 pub fn show_help(edit app: App) {
   if not app.shows_help { return }
-  ui.dialog("help", "Help (Esc closes)", width: :fixed(70), () => {
+  ui.dialog("help", "Help (Esc closes)", width: :fixed(72), () => {
     for (key, meaning) in keys { help_row(key, meaning) }
     ui.separator()
     for (mark, meaning) in marks { help_row(mark, meaning) }
