@@ -56,6 +56,16 @@ pub fn Generator.set_hour(edit self, hour: Hour, mark: Mark, is_on: Bool) {
   @marks[hour] = mark
 }
 
+// Takes another day's on and off where the marks allow it. Returns how many hours they refuse.
+pub fn Generator.copy_hours(edit self, wanted: [Bool; hours_in_day]) -> Int {
+  var refused = 0
+  for hour, is_on in wanted {
+    if @marks[hour].allows(is_on) { @is_on[hour] = is_on } else { refused += 1 }
+  }
+
+  refused
+}
+
 // Where the unbroken stretch of hours that have this hour's mark ends.
 pub fn Generator.end_of_stretch(self, from: Hour) -> Boundary {
   claim result > from and every hour in from..result { @marks[hour] == @marks[from] }

@@ -45,6 +45,19 @@ pub fn Plan.repeated_name(self) -> Name? {
   none
 }
 
+// Gives each generator the on and off that `earlier` has for one of its name. Returns how many
+// hours weren't copied because of this plan's marks.
+pub fn Plan.copy_schedule(edit self, earlier: Plan) -> Int {
+  schedules = Map.of(earlier.generators, each => (unicode.name_key(each.name), each.is_on))
+  var refused = 0
+  for edit generator in @generators {
+    wanted = schedules.get(unicode.name_key(generator.name)) else continue
+    refused += generator.copy_hours(wanted)
+  }
+
+  refused
+}
+
 // Whether a generator is in a state in an hour of a later day. `earlier` has the last hours that
 // were planned before that day, `days` earlier, and `hour` is below 0 for all that came before it.
 spec fn was_in_state(earlier: Generator, days: Int, hour: Int, is_on: Bool) -> Bool {

@@ -33,3 +33,33 @@ test "an outage at 23:00 lasts all of a new day, and no other mark carries over"
   next = plan.continued_on(each(saturday, monday))
   expect next.generators.map(unit => unit.marks) == [marks("X".repeat(24)), no_marks, no_marks]
 }
+
+test "a schedule is copied by name, whatever the order or the capitals, and nothing else is" {
+  old_engine = Generator {
+    ..engine("..##", Carried { is_on: true, hours: 1 }),
+    name: "ÉNGINE",
+    max_kw: 900,
+  }
+
+  gone = Generator { ..diesel("######"), name: "Gone" }
+  earlier = Plan { ..Plan(friday), generators: [diesel("#"), gone, old_engine] }
+  spare = Generator { ..diesel("...#"), name: "Spare" }
+  var plan = campus([Generator { ..engine("#"), name: "éngine" }, spare, diesel(".#")])
+  expect plan.copy_schedule(earlier) == 0
+  expect plan == campus([Generator { ..engine("..##"), name: "éngine" }, spare, diesel("#")])
+}
+
+test "a copy keeps this day's marks, counts those that differ, and brings none with it" {
+  (earlier, before, after, refused) = each(
+    ("####", ".XX", "#XX#", 2),
+    ("", "#RR#", ".RR", 2),
+    ("#.#.", "RXXR", "RXXR", 2),
+    ("#.", "RX", "RX", 0),
+    ("RX", ".#", "#.", 0),
+    ("RX", "XR", "XR", 2),
+    ("#".repeat(24), "X".repeat(24), "X".repeat(24), 24),
+  )
+  var plan = campus([engine(before), diesel(before)])
+  expect plan.copy_schedule(campus([engine(earlier), diesel(earlier)])) == 2 * refused
+  expect plan == campus([engine(after), diesel(after)])
+}
