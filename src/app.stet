@@ -1,6 +1,6 @@
 // The state of the interface, and what the user can do to it. It knows nothing about the screen.
 import time
-import ./amounts { Hour, hours_in_day }
+import ./amounts { Hour, Money, hours_in_day }
 import ./draft { Draft }
 import ./form { Form, Refusal, Subject }
 import ./generator { Carried, Generator, Mark }
@@ -20,7 +20,8 @@ pub data App {
   save_problem: Text? = none,
   exported: Text? = none,  // what the file of instructions holds
   handover: Handover = Handover {},
-  next_plan: Plan? = none,  // the first that's later than this one
+  earlier_plan: Plan? = none,  // the one that the handover is from
+  next_plan: Plan? = none,     // the first that's later than this one
   has_clock_change: Bool = false,
   tab: Tab = :plan,
   row: Size = 0,
@@ -138,12 +139,36 @@ pub fn App.take_suggestion(edit self) {
   }
 
   outcome = wording.suggested(found.plan != @draft.plan, found.is_best)
-  before = wording.money(@draft.sheet.cost().total())
+  cost_before = @draft.sheet.cost().total()
   @draft.change(plan => plan = found.plan)
   prove @draft.plan == found.plan
+  @notice = "{outcome}\n{@costs_and_problems(cost_before)}"
+}
+
+// The copy may break a minimum time, as a toggle may.
+pub fn App.repeat_earlier_schedule(edit self) {
+  earlier = @earlier_plan else {
+    @notice = if @handover.failure is none {
+      "Nothing changed. There's no earlier plan."
+    } else {
+      "Nothing changed. The earlier plan can't be read."
+    }
+
+    return
+  }
+
+  (revision_before, cost_before) = (@draft.revision, @draft.sheet.cost().total())
+  var refused = 0
+  @draft.change(plan => refused = plan.copy_schedule(earlier))
+  outcome = wording.repeated(earlier.date, @draft.revision != revision_before)
+  @notice = "{outcome}\n{@costs_and_problems(cost_before)}"
+  if refused > 0 { @notice.add("\n{wording.marks_kept(refused)}") }
+}
+
+fn App.costs_and_problems(self, cost_before: Money) -> Text {
   after = wording.money(@draft.sheet.cost().total())
   left = wording.hours_with_problems(@draft.sheet.problems(@draft.plan))
-  @notice = "{outcome}\nCost {before} before, {after} after. {left}"
+  "Cost {wording.money(cost_before)} before, {after} after. {left}"
 }
 
 pub fn App.carry_over_again(edit self) {

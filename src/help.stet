@@ -8,6 +8,7 @@ const keys: List<(Str, Str)> = [
   ("Space", "turn the generator on or off for the hour"),
   ("o, r", "mark it out of service or must-run, or clear that"),
   ("Shift-arrow, H L", "extend a run, a rest or a mark, left or right"),
+  ("y", "repeat the earlier plan's schedule, keeping marks"),
   ("s", "suggest the day's schedule, keeping the marks"),
   ("n", "go to the next hour that has a problem"),
   ("a, e, d", "add, edit or remove a generator"),

@@ -47,7 +47,7 @@ pub fn open_day(folder: Path, date: time.Date) -> App {
   app
 }
 
-// The earlier plan is only for comparing with, so this one can be opened even if that's damaged.
+// This plan doesn't need the earlier one, so it can be opened even if that's damaged.
 fn resume(folder: Path, plan: Plan) -> App {
   claim result.draft.plan == plan
 
@@ -61,6 +61,7 @@ fn resume(folder: Path, plan: Plan) -> App {
     app.handover.generators = found.continued_on(plan.date).generators
   }
 
+  app.earlier_plan = earlier
   app
 }
 
@@ -86,5 +87,6 @@ fn begin(folder: Path, date: time.Date) -> App {
     notice.add(" Check that nothing has switched since.")
   }
 
-  App { ..App(plan), handover: Handover { generators: plan.generators }, notice }
+  handover = Handover { generators: plan.generators }
+  App { ..App(plan), handover, earlier_plan: earlier, notice }
 }

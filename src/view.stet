@@ -147,6 +147,7 @@ fn common_keys(edit app: App) {
   if is_typed('a') { app.open_form(:new_generator) }
   if is_typed('g') { app.open_form(:grid) }
   if is_typed('c') { app.carry_over_again() }
+  if is_typed('y') { app.repeat_earlier_schedule() }
   if is_typed('u') { app.undo() }
   if is_typed('U') { app.redo() }
   if is_typed('?') { app.shows_help = true }

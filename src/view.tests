@@ -1,9 +1,10 @@
 // A Session runs the view with no terminal.
+import time
 import ./amounts { Hour, Kw, max_hours }
 import ./cover { Cover }
 import ./generator { Carried, Generator }
 import ./plan { Forecast, Plan }
-import ./samples { campus, diesel, engine, schedule }
+import ./samples { campus, diesel, engine, friday, schedule }
 import ./sheet { HourResult, Sheet }
 
 const down = "\x1b[B"
@@ -506,5 +507,42 @@ test "s does nothing behind the help or a form" {
   var desk = Desk(busy_day())
   expect desk.press("?s").contains("suggest the day's schedule")
   _ = desk.press("{escape}es")
+  expect desk.app.draft.revision == 0
+}
+
+fn thursday(generators: [Generator]) -> Plan {
+  Plan { ..campus(generators), date: time.Date { ..friday, day: 7 } }
+}
+
+test "y works on any screen, and one u brings back the whole plan" {
+  var desk = Desk(campus([engine("#X"), diesel("R")]))
+  desk.app.earlier_plan = thursday([diesel(""), engine("#####")])
+  screen = desk.press("{each(1..=4)}y")
+  expect screen.lines().last_items(4)[..3] == [
+    "Repeated the schedule of Thu 2027-01-07. Press u to undo.",
+    "Cost 4,320.00 before, 4,130.00 after. 23 hours still have problems.",
+    "2 hours weren't copied, because of this day's marks.",
+  ]
+  _ = desk.press("yu")
+  expect desk.app.draft.plan == campus([engine("#X"), diesel("R")])
+  _ = desk.press("U")
+  expect desk.app.draft.plan == campus([engine("#X###"), diesel("R")])
+}
+
+test "a y that changes nothing leaves nothing to undo, and keeps what there is to redo" {
+  generators: List<Generator> = each([], [diesel("#")], [engine("R##")])
+  var desk = Desk(campus(generators))
+  desk.app.earlier_plan = thursday([engine("###")])
+  screen = desk.press("g5\ruy")
+  expect screen.contains("Nothing changed by repeating") and not screen.contains("marks")
+  expect desk.press("u").contains("There's nothing to undo.")
+  expect desk.press("U").contains("Redone.") and desk.app.draft.plan.grid_limit_kw == 5
+}
+
+test "y does nothing behind the help or a form" {
+  var desk = Desk(busy_day())
+  desk.app.earlier_plan = thursday([engine("")])
+  expect desk.press("?y").contains("repeat the earlier plan's schedule")
+  _ = desk.press("{escape}ey")
   expect desk.app.draft.revision == 0
 }

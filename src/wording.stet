@@ -74,6 +74,18 @@ pub table suggested(has_changed: Bool, is_best: Bool) -> Str {
   false | false => "Nothing changed. No better schedule was found, but there may be a better one."
 }
 
+pub fn repeated(from: time.Date, has_changed: Bool) -> Text {
+  if has_changed {
+    "Repeated the schedule of {day(from)}. Press u to undo."
+  } else {
+    "Nothing changed by repeating the schedule of {day(from)}."
+  }
+}
+
+pub fn marks_kept(hours: Int) -> Text {
+  "{hours.with_noun("hour wasn't", "hours weren't")} copied, because of this day's marks."
+}
+
 pub fn hours_with_problems(problems: [Problem]) -> Text {
   match Set.of(problems.map(problem => problem.hour)).size {
     0 => "No hours have problems."
