@@ -6,7 +6,7 @@ import ./form { Form, Refusal, Subject }
 import ./generator { Carried, Generator, Mark }
 import ./handover { Doubt, Handover }
 import ./instructions { check_lines, write_instructions }
-import ./plan { Plan, has_distinct_names, has_same_name }
+import ./plan { Plan, has_copied_hours, has_distinct_names, has_same_name }
 import ./suggestion { differs_only_in_schedule, suggest }
 import ./switching { TooSoon, keeps_all_minimums }
 import ./wording
@@ -146,7 +146,26 @@ pub fn App.take_suggestion(edit self) {
 }
 
 // The copy may break a minimum time, as a toggle may.
-pub fn App.repeat_earlier_schedule(edit self) {
+pub fn App.repeat_earlier_schedule(edit self) uses nothing {
+  spec before = old @draft.plan
+  claim @earlier_plan == old @earlier_plan and differs_only_in_schedule(@draft.plan, before)
+  claim if @earlier_plan is none { @draft.plan == before }
+  claim if @earlier_plan is some(source) and has_distinct_names(source.generators) {
+    every i, generator in @draft.plan.generators {
+      has_copied_hours(generator, before.generators[i], source)
+    }
+  }
+
+  // A generator that someone may be working on is never run, nor a test run dropped.
+  claim every i, generator in before.generators {
+    every hour, mark in generator.marks {
+      if mark is not :unmarked { @draft.plan.generators[i].is_on[hour] == (mark is :must_run) }
+    }
+  }
+
+  // It's one step to undo, or none.
+  claim if @draft.plan == before { identical(@draft, old @draft) } else { @draft.undoes_to(before) }
+
   earlier = @earlier_plan else {
     @notice = if @handover.failure is none {
       "Nothing changed. There's no earlier plan."
@@ -246,6 +265,10 @@ pub fn App.remove_generator(edit self) {
 fn App.keep_cursor_on_plan(edit self) { @move_cursor(rows: 0) }
 
 pub fn App.undo(edit self) {
+  claim every plan: Plan {
+    if (old @draft).undoes_to(plan) { @draft.plan == plan }
+  }
+
   @notice = if @draft.undo() { "Undone." } else { "There's nothing to undo." }
   @keep_cursor_on_plan()
 }

@@ -31,6 +31,10 @@ pub fn Draft.change<E>(edit self, apply: fn(edit Plan) fails E) {
   @undone.clear()
 }
 
+pub spec fn Draft.undoes_to(self, plan: Plan) -> Bool {
+  @past.last() is some(last) and last == plan
+}
+
 // Returns false if there's nothing to undo.
 pub fn Draft.undo(edit self) -> Bool {
   earlier = @past.pop() else return false

@@ -58,6 +58,11 @@ pub fn Generator.set_hour(edit self, hour: Hour, mark: Mark, is_on: Bool) {
 
 // Takes another day's on and off where the marks allow it. Returns how many hours they refuse.
 pub fn Generator.copy_hours(edit self, wanted: [Bool; hours_in_day]) -> Int {
+  claim self == Generator { ..old self, is_on: @is_on }
+  claim every hour, mark in @marks {
+    @is_on[hour] == if mark is :unmarked { wanted[hour] } else { (old @is_on)[hour] }
+  }
+
   var refused = 0
   for hour, is_on in wanted {
     if @marks[hour].allows(is_on) { @is_on[hour] = is_on } else { refused += 1 }

@@ -32,6 +32,15 @@ pub fn open_day(folder: Path, date: time.Date) -> App {
 
   claim if succeeds and load_latest_before failed _ { result.handover.failure is not none }
 
+  // The plan that can be repeated is the one that hours are carried over from.
+  claim if succeeds {
+    every load_latest_before(_, _) returned found {
+      result.earlier_plan == found and result.handover.failure is none
+    }
+  }
+
+  claim if succeeds and load_latest_before failed _ { result.earlier_plan is none }
+
   var app = if load_plan(folder, date) is some(plan) {
     resume(folder, plan)
   } else {

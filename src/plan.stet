@@ -45,9 +45,35 @@ pub fn Plan.repeated_name(self) -> Name? {
   none
 }
 
+// Whether `after` has the hours of `before`'s namesake in `earlier` wherever there's no mark, and
+// otherwise those of `before`.
+pub spec fn has_copied_hours(after: Generator, before: Generator, earlier: Plan) -> Bool {
+  (after.is_on == before.is_on
+      or any source in earlier.generators { has_same_name(source, before) })
+    and every source in earlier.generators {
+      if has_same_name(source, before) {
+        every hour, mark in before.marks {
+          after.is_on[hour]
+            == if mark is :unmarked { source.is_on[hour] } else { before.is_on[hour] }
+        }
+      }
+    }
+}
+
 // Gives each generator the on and off that `earlier` has for one of its name. Returns how many
 // hours weren't copied because of this plan's marks.
 pub fn Plan.copy_schedule(edit self, earlier: Plan) -> Int {
+  spec before = old @generators
+  claim self == Plan { ..old self, generators: @generators } and @generators.size == before.size
+  claim every i, generator in @generators {
+    generator.marks == before[i].marks
+      and generator == Generator { ..before[i], is_on: generator.is_on }
+  }
+
+  claim if has_distinct_names(earlier.generators) {
+    every i, generator in @generators { has_copied_hours(generator, before[i], earlier) }
+  }
+
   schedules = Map.of(earlier.generators, each => (unicode.name_key(each.name), each.is_on))
   var refused = 0
   for edit generator in @generators {
