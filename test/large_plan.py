@@ -99,3 +99,16 @@ with open("plans/2027-01-08-instructions.txt") as file:
 assert [line.split() for line in re.findall(r"(?m)^\d\d:00 +(?:START|set|STOP) .*", page)] == orders
 assert re.findall(r"(?m)^(\d\d:00) .* ([\d,]+) kW (short|unmet|over)", page) == warnings
 assert {kind for _, _, kind in warnings} == {"short", "unmet", "over"}
+
+# The day before has them all in another order, in capitals, and with other hours, which y repeats.
+cost_before, _, _ = model()
+for unit in units:
+    unit["is_on"] = [rng.random() < 0.5 for _ in range(24)]
+with open("plans/2027-01-07.json", "w") as file:
+    earlier = [{**unit, "name": unit["name"].upper()} for unit in reversed(units)]
+    json.dump({**plan, "date": "2027-01-07", "generators": earlier}, file, default=float)
+
+run(b"yuq")
+assert f"Cost {cost_before:,}" in run(b"yq")
+cost, _, _ = model()
+assert f"Cost {cost:,}" in run(b"q"), cost
