@@ -62,3 +62,53 @@ These may be deliberate, but could hurt. I saw each of them.
   screens from 1 by 1 to 300 by 80, and 5,000 generators.
 - SIGTERM, SIGHUP, SIGINT and a lost terminal just after a change, a folder that's removed while
   it's open, and a second copy that comes through a link.
+
+## 2027-01-08, at 29e5fdc
+I drove the built program on a terminal, where the last review hadn't looked, and found one small
+bug. The code hasn't changed since that review, so its two bugs are still open. Cases begin as its
+do.
+
+### Bug
+**3. The table of generators cuts figures short that have room, once a wider one has gone.**
+- Input: open 2027-01-08, and press `3`. Press `e`, Tab three times, type `85` for the running cost,
+  as a slip for 0.085, and press Enter. Press `u`, or type the right cost.
+- Right answer: the table as it was, with 39,200 and 19,410 under kWh. The plan is the same again,
+  and NOTES.md has figures cut short only "if they no longer fit".
+- What it did: it shows `39,2…` and `19,4…`, and the headings `Per k…` and `Min on/o…`. It does so
+  at 200 columns too, with over 100 of them blank. They stay cut until that screen is left and shown
+  again. Pressing `d` twice there instead turns Diesel B's `off 200 h` into `off 200…`.
+
+### For the owner to decide
+These may be deliberate, but could hurt. I saw each of them, and the worst come first.
+- **A forecast that's only partly typed counts as whole.** Open the 9th with no forecast, type the
+  hours up to 19:00, and press `s` and `x`. The warning that there's no demand has gone, and the
+  other four hours count as 0 kW. The page stops every generator at 20:00, with "No problems." and
+  "0 warnings". Should an hour with no demand bring a warning?
+- **A lower limit doesn't reach a day that's already planned.** Plan the 9th with `s`. Then, on the
+  8th, lower the CHP engine's maximum to 1200 and the grid's limit to 1500. Neither day mentions the
+  difference, and the 9th's page loads the engine to 2,000 kW, "with 0 warnings".
+- **The next day follows the plan, and not the page that the operators have.** On the 8th, press `s`
+  and `x`, turn the gas turbine on at 23:00, and quit, which warns that the export is out of date.
+  On the 9th, press `s` and `x`. The 8th's page stops the turbine at 23:00, and the 9th's sets its
+  load at 00:00 and never starts it, "with 0 warnings". Should the 9th warn too?
+- **A breakdown during a minimum run leaves no way to export the plan.** On the 8th, turn Diesel
+  A on at 23:00. On the 9th, mark it out of service at 00:00. Both `s` and `x` refuse, since it has
+  run 1 of its 2 hours. To get any page, the manager has to enter something that isn't so.
+- **Holding `s` down holds up everything else.** With 12 generators, two seconds of it queued 60
+  searches, and Ctrl-C then took 36 seconds. With 30 queued, a SIGTERM during the first search ended
+  the program after five seconds, with no suggestion saved.
+- **Ctrl-Z straight after a change leaves it unsaved while the program is suspended.** It was saved
+  on `fg`, on `kill` and when the terminal closed, but until then the file has the old plan.
+- **Turkish and Greek capitals don't always match.** `y` doesn't take `DİZEL` for `Dizel`, or
+  `ΚΙΝΗΤΗΡΑΣ` for `Κινητήρας`, and says that nothing changed. `STRASSE` does match `Straße`.
+
+### Also tried, with nothing wrong
+- 1,000 random sessions of up to 90 keys and forms, on all four screens, in runs of five that went
+  back and forth over five days. They used every key that changes a plan but `s`. Each saved plan,
+  and the orders on 425 exported pages, agreed with a separate model written from NOTES.md's rules.
+- Forecast figures as spreadsheets write them, such as `2.000`, `"1,850"`, `7.2E-02` and `(0.07)`,
+  and spreadsheet cells pasted into a form. Each was read rightly or refused.
+- A forecast from a pipe (read as `<(…)`, refused as standard input), one inside the plans' folder,
+  `.` as the folder, piped output, and `TZ` as a rule or an unknown zone.
+- SIGQUIT and SIGTSTP just after a change, and a limit on file size that makes every save fail.
+- Costs in the millions, Chinese names, and a screen that's crowded with warnings at 80 by 24.
