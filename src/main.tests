@@ -848,3 +848,63 @@ test "y doesn't run a generator whose outage was carried over, and says so" with
     quit(app)
   })
 }
+
+const upset_saturday = "The plan for Sat 2027-01-09 doesn't begin as this one ends."
+
+fn change_saturday(keys: Str, expected: Str) {
+  app = launch_saturday()
+  press(app, keys, expected)
+  quit(app)
+}
+
+// Whether Friday says that Saturday doesn't fit, which it has to do on the screen and as it ends.
+fn is_saturday_upset(keys: Str = "", expected: Str = "CHP engine") -> Bool {
+  app = launch(on_friday, "Gas turbine")
+  press(app, keys, expected)
+  is_shown = screen(app).contains(upset_saturday)
+  quit(app)
+  expect app.stderr().contains(upset_saturday) == is_shown
+  is_shown
+}
+
+fn saturday_checks() -> List<Text> {
+  lines_under(read_page(saturday_page), "Check before switching anything")
+}
+
+test "an outage that's entered after the next day was planned is pointed out on both days"
+    with scenarios {
+  warning = "The earlier plan leaves Gas turbine out of service, but this plan runs it."
+  with_example(() => {
+    change_saturday("y", repeated_friday)
+    expect is_saturday_upset("j{end}o", "XX")
+
+    app = launch_saturday()
+    press(app, "sx", "with 1 warning.")
+    expect screen(app).contains("Cost 7,170.67") and screen(app).lines().has(warning)
+    expect saturday_checks() == [warning] and not screen(app).contains("Press c")
+    saved = read_file(saturday_file) else panic("it wasn't saved")
+    expect not saved.contains("out_of_service") and not saved.contains("must_run")
+
+    press(app, "c", "Carried over 0 generators again.")
+    expect screen(app).lines().has(warning)
+    press(app, "jox", "with 0 warnings.")
+    quit(app)
+    expect not is_saturday_upset()
+  })
+}
+
+test "that outage brings no warning until the next day runs the generator" with scenarios {
+  with_example(() => {
+    change_saturday("s", "7,170.67 after.")
+    expect not is_saturday_upset("jjj{end}o", "XX")
+
+    app = launch_saturday()
+    press(app, "x", "with 0 warnings.")
+    expect not screen(app).contains("earlier plan")
+    press(app, "jjjlll Lx", "with 1 warning.")
+    expect screen(app).contains("Cost 7,308.07")
+    expect saturday_checks()
+      == ["The earlier plan leaves Diesel B out of service, but this plan runs it."]
+    quit(app)
+  })
+}
