@@ -90,6 +90,17 @@ pub fn Handover.doubts(self, plan: Plan) -> List<Doubt> {
     }
   }
 
+  // Nor is one that's left out of service ever run, unless this day takes up its outage.
+  claim if result.is_empty() and has_distinct_names(@generators) {
+    every earlier in @generators {
+      every later in plan.generators {
+        if has_same_name(earlier, later) and earlier.marks[0] is :out_of_service {
+          later.marks[0] is :out_of_service or every is_on in later.is_on { not is_on }
+        }
+      }
+    }
+  }
+
   var doubts = List<Doubt>()
   if @failure is some(reason) { doubts.push(:unchecked(reason)) }
   doubts

@@ -1,9 +1,9 @@
 // These tests save two days that may not fit together, and read what people are then told.
 import system { FakeDisk }
 import extra/term_ui as ui
-import ./amounts { hours_in_day, max_hours }
+import ./amounts { Hour, hours_in_day, max_hours }
 import ./folder { save_plan }
-import ./generator { Carried, Generator, no_marks }
+import ./generator { Carried, Generator, Mark, no_marks }
 import ./samples { campus, friday }
 import ./view
 
@@ -16,7 +16,27 @@ type Days = Int where 1 <= it <= 3
 // What the later plan has in place of one of Friday's generators.
 type Change = kept | other_state | other_hours(Carried) | removed | renamed
 
-type Unit { on_friday: Generator, change: Change }
+table Cell | mark: Mark      | is_on: Bool {
+  off      | :unmarked       | false
+  on       | :unmarked       | true
+  out      | :out_of_service | false
+  must_run | :must_run       | true
+}
+
+// The later day keeps the state that's carried over, apart from the hours that are given here.
+type Unit {
+  drawn: Generator,
+  last_hour: Cell,
+  change: Change,
+  first_hour: Cell?,
+  other_hours: [(Hour, Cell)?; 2],
+}
+
+fn Unit.on_friday(self) -> Generator {
+  var generator = @drawn
+  generator.set_hour(hours_in_day - 1, @last_hour.mark, @last_hour.is_on)
+  generator
+}
 
 // Follows Friday's plan an hour at a time, and switches nothing after it.
 fn left_after(generator: Generator, days: Days) -> Carried {
@@ -31,7 +51,7 @@ fn left_after(generator: Generator, days: Days) -> Carried {
 }
 
 fn Unit.carried(self, days: Days) -> Carried {
-  left = left_after(@on_friday, days)
+  left = left_after(@on_friday(), days)
   match @change {
     :kept | :removed | :renamed => left
     :other_state => Carried { ..left, is_on: not left.is_on }
@@ -39,26 +59,60 @@ fn Unit.carried(self, days: Days) -> Carried {
   }
 }
 
+// It has no minimum times, so that day always has a page.
+fn Unit.on_later_day(self, name: Str, days: Days) -> Generator {
+  carried = @carried(days)
+  var later = Generator {
+    ..@drawn,
+    name,
+    min_hours_on: 0,
+    min_hours_off: 0,
+    carried,
+    is_on: [carried.is_on; hours_in_day],
+    marks: no_marks,
+  }
+
+  if @first_hour is some(cell) { later.set_hour(0, cell.mark, cell.is_on) }
+  for given in @other_hours {
+    if given is some((hour, cell)) { later.set_hour(hour, cell.mark, cell.is_on) }
+  }
+
+  later
+}
+
+// Only a mark at 00:00 shows that the later day knows of Friday's outage.
+fn Unit.ignores_outage(self, days: Days) -> Bool {
+  if @last_hour is not :out or @change is :removed | :renamed { return false }
+  later = @on_later_day("Any", days)
+  later.marks[0] is not :out_of_service and later.is_on.count(is_on => is_on) > 0
+}
+
 // Only a generator that's off, and free to start, can be forgotten.
-fn Unit.fits(self, days: Days) -> Bool {
-  left = left_after(@on_friday, days)
+fn Unit.keeps_hours(self, days: Days) -> Bool {
+  left = left_after(@on_friday(), days)
   if @change is :removed | :renamed {
-    not left.is_on and left.hours >= @on_friday.min_hours_off
+    not left.is_on and left.hours >= @on_friday().min_hours_off
   } else {
     @carried(days) == left
   }
 }
 
-// Returns the later date. That day has no switches, so it always has a page.
-fn save_both(units: [Unit; 3], days: Days) -> time.Date {
-  save_plan(".", campus(List.filled_by(3, i => Generator { ..units[i].on_friday, name: names[i] })))
+fn Unit.count_doubts(self, days: Days) -> Int {
+  [not @keeps_hours(days), @ignores_outage(days)].count(is_due => is_due)
+}
+
+// Returns the later date.
+fn save_both(units: [Unit], days: Days) -> time.Date {
+  save_plan(".", campus(List.filled_by(units.size, i => Generator {
+    ..units[i].on_friday(),
+    name: names[i],
+  })))
+
   var later = Plan(time.Date { ..friday, day: friday.day + days })
   for i, unit in reverse units {
     if unit.change is :removed { continue }
     name: Text = if unit.change is :renamed { "New {i}" } else { names[i] }
-    carried = unit.carried(days)
-    is_on = [carried.is_on; hours_in_day]
-    later.generators.push(Generator { ..unit.on_friday, name, carried, is_on, marks: no_marks })
+    later.generators.push(unit.on_later_day(name, days))
   }
 
   save_plan(".", later)
@@ -72,11 +126,12 @@ test "the page names just the generators that it doesn't take as they were left"
   run_as_written()
   page = open_day(".", save_both(units, days)).instructions()
   for i, unit in units {
-    left = wording.carried(left_after(unit.on_friday, days))
-    expect page.contains("leaves {names[i]} {left},") == not unit.fits(days)
+    left = wording.carried(left_after(unit.on_friday(), days))
+    expect page.contains("leaves {names[i]} {left},") == not unit.keeps_hours(days)
+    expect page.contains("leaves {names[i]} out of service") == unit.ignores_outage(days)
   }
 
-  expect page.contains("earlier plan") == units.any(unit => not unit.fits(days))
+  expect page.contains("earlier plan") == units.any(unit => unit.count_doubts(days) > 0)
 }
 
 fn screen(take app: App) -> Text {
@@ -86,19 +141,29 @@ fn screen(take app: App) -> Text {
     .text()
 }
 
-test "every screen names them too" (units: [Unit; 3], days: Days, tab: app.Tab) {
+test "every screen names them too, or counts them" (units: [Unit; 3], days: Days, tab: app.Tab) {
   run_as_written()
   shown = screen(App { ..open_day(".", save_both(units, days)), tab })
+  unlisted = units.sum(unit => unit.count_doubts(days)) - 3
   for i, unit in units {
-    left = wording.carried(left_after(unit.on_friday, days))
-    expect shown.contains("leaves {names[i]} {left}") == not unit.fits(days)
+    left = wording.carried(left_after(unit.on_friday(), days))
+    expect shown.contains("leaves {names[i]} {left}") == not unit.keeps_hours(days)
+    is_named = shown.contains("leaves {names[i]} out of service")
+    expect is_named == unit.ignores_outage(days) or (unlisted > 0 and not is_named)
   }
+
+  expect shown.contains("list {unlisted} more to check") == (unlisted > 0)
 }
 
-test "the earlier day says so too, exactly when the two don't fit" (units: [Unit; 3], days: Days) {
+test "the earlier day says so too, exactly when the two don't fit" (drawn: [Unit; 3], days: Days) {
   run_as_written()
-  later = save_both(units, days)
-  save_plan(".", Plan(time.Date { ..later, month: 2 }))  // It's only the next plan that counts.
-  expect screen(open_day(".", friday)).contains("The plan for {wording.day(later)} doesn't begin")
-    == units.any(unit => not unit.fits(days))
+
+  // Each is tried alone too, since one that doesn't fit would hide the others.
+  for (from, to) in [(0, 3), (0, 1), (1, 2), (2, 3)] {
+    units = drawn[from..to]
+    later = save_both(units, days)
+    save_plan(".", Plan(time.Date { ..later, month: 2 }))  // It's only the next plan that counts.
+    expect screen(open_day(".", friday)).contains("The plan for {wording.day(later)} doesn't begin")
+      == units.any(unit => unit.count_doubts(days) > 0)
+  }
 }
