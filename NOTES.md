@@ -57,9 +57,11 @@
 - The screen and the page also name a generator that this day doesn't have, if the earlier plan
   leaves it running or with a rest to finish. So renaming a running one brings a warning that day.
   No stop is ordered for it.
+- They name one that the earlier plan has out of service at 23:00, if this day runs it in any hour
+  and doesn't have it out of service at 00:00. No mark changes by itself, and `c` doesn't clear it.
 - Only a broken minimum time blocks an export. A shortfall, a surplus or a loss that can't be
-  covered brings a warning. So do carried hours that differ from the earlier plan's, since the
-  manager may know what really happened.
+  covered brings a warning. So does each of those doubts about the earlier plan, since the manager
+  may know what really happened.
 - The screen names three such doubts, and counts the rest. The page begins with them all.
 - On a day when the clocks change, the page says so before any doubts, and that counts as one of the
   export's warnings.

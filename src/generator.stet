@@ -95,6 +95,8 @@ pub fn Generator.toggle_mark(edit self, at: Hour, mark: Mark) {
   }
 }
 
+pub fn Generator.begins_out_of_service(self) -> Bool { @marks[0] is :out_of_service }
+
 // The hours that begin a stretch out of service, in order.
 pub fn Generator.outage_starts(self) -> List<Hour> {
   claim every hour: Hour {

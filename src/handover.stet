@@ -12,6 +12,7 @@ pub type Doubt =
   | unchecked(reason: Text)
   | differs(row: Size, left: Carried)
   | missing(name: Name, left: Carried)
+  | out_of_service(name: Name)
 
 // The generators whose carried hours aren't what the earlier plan hands over, each with what that
 // does. Either the earlier plan has changed since, or the user knows that it wasn't followed.
@@ -53,11 +54,35 @@ fn Handover.missing(self, plan: Plan) -> List<Generator> {
         and every later in plan.generators { not has_same_name(earlier, later) })
   }
 
-  names = Set.of(plan.generators.map(each => unicode.name_key(each.name)))
+  names = name_keys(plan.generators)
   @generators.filter(each => {
     is_idle = not each.carried.is_on and each.carried.hours >= each.min_hours_off
     not is_idle and not names.has(unicode.name_key(each.name))
   })
+}
+
+// The generators that the plan runs, though they're left out of service and it doesn't begin with
+// them so. It may have been made before the outage was entered.
+fn Handover.run_despite_outage(self, plan: Plan) -> List<Generator> {
+  claim every later: Generator {
+    result.has(later)
+      == (plan.generators.has(later)
+        and later.is_on.has(true)
+        and later.marks[0] is not :out_of_service
+        and any earlier in @generators {
+          has_same_name(earlier, later) and earlier.marks[0] is :out_of_service
+        })
+  }
+
+  left_out = name_keys(@generators.filter(each => each.begins_out_of_service()))
+  plan.generators.filter(each => {
+    is_run = each.is_on.has(true) and not each.begins_out_of_service()
+    is_run and left_out.has(unicode.name_key(each.name))
+  })
+}
+
+fn name_keys(generators: [Generator]) -> Set<Text> {
+  Set.of(generators.map(each => unicode.name_key(each.name)))
 }
 
 // All that the manager and the operators have to check before they rely on the plan.
@@ -69,6 +94,7 @@ pub fn Handover.doubts(self, plan: Plan) -> List<Doubt> {
       :missing(name, left) => any each in @missing(plan) {
         each.name == name and each.carried == left
       }
+      :out_of_service(name) => any each in @run_despite_outage(plan) { each.name == name }
     }
   }
 
@@ -91,7 +117,7 @@ pub fn Handover.doubts(self, plan: Plan) -> List<Doubt> {
   }
 
   // Nor is one that's left out of service ever run, unless this day takes up its outage.
-  claim if result.is_empty() and has_distinct_names(@generators) {
+  claim if result.is_empty() {
     every earlier in @generators {
       every later in plan.generators {
         if has_same_name(earlier, later) and earlier.marks[0] is :out_of_service {
@@ -106,4 +132,5 @@ pub fn Handover.doubts(self, plan: Plan) -> List<Doubt> {
   doubts
     + @differences(plan).map(((row, left)) => Doubt.differs(row, left))
     + @missing(plan).map(each => Doubt.missing(each.name, each.carried))
+    + @run_despite_outage(plan).map(each => Doubt.out_of_service(each.name))
 }

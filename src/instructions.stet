@@ -56,6 +56,7 @@ fn doubt_text(plan: Plan, doubt: Doubt) -> Text {
       "{wording.left_as(name, left)}, but this page takes it as {wording.carried(carried)}."
     }
     :missing(name, left) => wording.missing(name, left)
+    :out_of_service(name) => wording.out_of_service(name)
   }
 }
 

@@ -121,6 +121,7 @@ fn doubt_text(app: App, doubt: Doubt) -> Text {
       "{wording.left_as(name, left)}. Press c to carry that over."
     }
     :missing(name, left) => wording.missing(name, left)
+    :out_of_service(name) => wording.out_of_service(name)
   }
 }
 

@@ -30,6 +30,10 @@ pub fn missing(name: Str, left: Carried) -> Text {
   "{left_as(name, left)}, but this plan doesn't have it."
 }
 
+pub fn out_of_service(name: Str) -> Text {
+  "The earlier plan leaves {name} out of service, but this plan runs it."
+}
+
 pub fn upset_day(date: time.Date) -> Text {
   "The plan for {day(date)} doesn't begin as this one ends. Open it to check."
 }
