@@ -908,3 +908,28 @@ test "that outage brings no warning until the next day runs the generator" with 
     quit(app)
   })
 }
+
+// The keys that type these hours of the example's forecast down the table of hours.
+fn forecast_keys(from: Int, to: Int) -> Text {
+  rows = example_forecast.utf8_lossy().lines()[1..].map(row => Text(row.cut(',').1 else ""))
+  "2{rows[from..to].map(figures => "f{figures.replace(",", "\t")}\r").join("")}1"
+}
+
+test "a forecast that's only partly typed is pointed out, on the screen and the page"
+    with scenarios {
+  warning = "The forecast for 20:00-24:00 has no demand."
+  with_example(() => {
+    app = launch(on_saturday, "There's no demand yet.")
+    press(app, "x", "with 25 warnings.")
+    expect saturday_checks() == ["The forecast for 00:00-24:00 has no demand."]
+    expect screen(app).count("no demand") == 1
+
+    press(app, "{forecast_keys(0, 20)}sx", "with 1 warning.")
+    expect screen(app).contains("Cost 6,226.17") and screen(app).lines().has(warning)
+    expect saturday_checks() == [warning]
+
+    press(app, "{forecast_keys(20, 24)}sx", "with 0 warnings.")
+    expect screen(app).contains("Cost 7,170.67") and not screen(app).contains("no demand")
+    quit(app)
+  })
+}
