@@ -40,6 +40,11 @@ pub fn write_instructions(plan: Plan, sheet: Sheet, checks: [Text]) -> Text {
 
 // What the operators have to check before they switch anything.
 pub fn check_lines(plan: Plan, has_clock_change: Bool, doubts: [Doubt]) -> List<Text> {
+  // A forecast that was never finished can't pass for one with nothing to check.
+  claim if result.is_empty() {
+    every hour in plan.forecast { hour.demand_kw > 0 }
+  }
+
   var lines = List<Text>()
   if has_clock_change {
     lines.push("{wording.clock_change} Check minimum times across the change.")

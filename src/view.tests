@@ -546,3 +546,50 @@ test "y does nothing behind the help or a form" {
   _ = desk.press("{escape}ey")
   expect desk.app.draft.revision == 0
 }
+
+// Reads back the hours that a text's warning of no demand names. Stretches can't touch.
+fn hours_said_to_lack_demand(text: Str) -> List<Int> {
+  var hours = List<Int>()
+  rest = text.replace("\n", " ").cut_text("The forecast for ").1 else return []
+  expect not rest.contains("The forecast for ")
+  for stretch in rest.cut_text(" has no demand.").0.split_text(", ") {
+    (some(from), some(to)) =
+      (stretch[..2].to_int(), stretch[6..8].to_int()) else panic("it's times")
+    expect from < to and hours.all(hour => hour < from - 1)
+    for hour in from..to { hours.push(hour) }
+  }
+
+  hours
+}
+
+test "the page and every screen name just the hours with no demand, whatever else is in doubt" (
+  forecast: [Forecast; hours_in_day],
+  is_blank: [Bool; hours_in_day],
+  has_other_doubts: Bool,
+  tab: Tab,
+) {
+  var plan = Plan { ..campus([engine("###")]), forecast }
+  var blank = List<Int>()
+  for hour, edit figures in plan.forecast {
+    figures.demand_kw = if is_blank[hour] { 0 } else { max(figures.demand_kw, 1) }
+    if is_blank[hour] { blank.push(hour) }
+  }
+
+  var desk = Desk(plan)
+  if has_other_doubts {
+    left_on = engine("", Carried { is_on: true, hours: 1 })
+    desk.app.handover.generators = List.filled_by(4, i => Generator { ..left_on, name: "Unit {i}" })
+  }
+
+  page = desk.app.instructions()
+  expect hours_said_to_lack_demand(page.cut_text("Running as the day begins").0) == blank
+  expect desk.app.checks().size == min(blank.size, 1) + if has_other_doubts { 4 } else { 0 }
+
+  // The Instructions screen has the page above these rows.
+  status = desk.press("{Int(tab) + 1}").lines().last_items(if has_other_doubts { 8 } else { 4 })
+  if blank.size == hours_in_day {
+    expect status.any(line => line.starts_with("There's no demand yet."))
+  } else {
+    expect hours_said_to_lack_demand(status.join("\n")) == blank
+  }
+}
