@@ -32,6 +32,7 @@
 16. `y` never changes the earlier plan, or this day's forecast, grid limit, generators' figures or
     carried hours.
 17. After a `y` that changed something, one `u` brings back exactly the plan that I had.
+18. A page never plans for an hour with no demand without saying so.
 
 ## Other rules
 - The grid is a source with an import limit, and can be the one that's lost. It takes its place in
@@ -63,6 +64,9 @@
   covered brings a warning. So does each of those doubts about the earlier plan, since the manager
   may know what really happened.
 - The screen names three such doubts, and counts the rest. The page begins with them all.
+- Hours whose demand is 0 get one warning between them, which names each stretch. It comes before
+  the other doubts, and the screen shows it as well as those three. If all 24 are 0, the screen says
+  that there's no demand yet instead.
 - On a day when the clocks change, the page says so before any doubts, and that counts as one of the
   export's warnings.
 - The Instructions screen wraps a line that's too long for it.

@@ -45,11 +45,14 @@ pub fn check_lines(plan: Plan, has_clock_change: Bool, doubts: [Doubt]) -> List<
     every hour in plan.forecast { hour.demand_kw > 0 }
   }
 
+  claim if wording.no_demand(plan) is some(warning) { result.has(warning) }
+
   var lines = List<Text>()
   if has_clock_change {
     lines.push("{wording.clock_change} Check minimum times across the change.")
   }
 
+  if wording.no_demand(plan) is some(warning) { lines.push(warning) }
   lines + doubts.map(doubt => doubt_text(plan, doubt))
 }
 

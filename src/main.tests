@@ -249,7 +249,7 @@ test "the operators are told if yesterday's plan now leaves other hours" with sc
     plan_saturday()
     write_file(friday_file, json.encode(campus([engine("#".repeat(23)), diesel("")])))
     saturday = launch(on_saturday, "The earlier plan leaves Engine off 1 h.")
-    press(saturday, "x", "with 4 warnings.")
+    press(saturday, "x", "with 5 warnings.")
     quit(saturday)
     expect read_file(saturday_page) is some(page)
       and page.contains(
@@ -263,7 +263,7 @@ test "the operators are told if yesterday's plan can't be read" with scenarios {
     plan_saturday()
     write_file(friday_file, "?")
     saturday = launch(on_saturday, "The hours carried over weren't checked")
-    press(saturday, "x", "with 4 warnings.")
+    press(saturday, "x", "with 5 warnings.")
     expect screen(saturday).contains("The hours carried over weren't checked")
     quit(saturday)
     expect read_file(saturday_page) is some(page)

@@ -2,7 +2,7 @@
 import json { Json }
 import time
 import unicode
-import ./amounts { Hour, Kw, Price, hours_in_day, max_hours }
+import ./amounts { Boundary, Hour, Kw, Price, hours_in_day, max_hours }
 import ./generator { Carried, Generator, Mark, Name, is_in_state, keeps_minimums, no_marks }
 
 // What's expected in one hour. `price` is the grid's.
@@ -22,6 +22,33 @@ pub fn Plan.new(date: time.Date) -> Plan {
 }
 
 pub fn Plan.has_demand(self) -> Bool { @forecast.any(hour => hour.demand_kw > 0) }
+
+// Where each unbroken stretch of hours with no demand begins and ends, in order.
+pub fn Plan.stretches_without_demand(self) -> List<(Hour, Boundary)> {
+  claim every hour, figures in @forecast {
+    (figures.demand_kw == 0) == any (from, to) in result { from <= hour < to }
+  }
+
+  var stretches = List<(Hour, Boundary)>()
+  for hour, figures in @forecast {
+    invariant every (from, to) in stretches {
+      from < to <= hour and every each in from..to { @forecast[each].demand_kw == 0 }
+    }
+
+    invariant every each in 0..hour {
+      @forecast[each].demand_kw > 0 or any (from, to) in stretches { from <= each < to }
+    }
+
+    if figures.demand_kw > 0 { continue }
+    if edit stretches.last() is some(last) and last.1 == hour {
+      last.1 = hour + 1
+    } else {
+      stretches.push((hour, hour + 1))
+    }
+  }
+
+  stretches
+}
 
 pub spec fn has_same_name(a: Generator, b: Generator) -> Bool {
   unicode.name_key(a.name) == unicode.name_key(b.name)

@@ -92,6 +92,8 @@ fn status_line(app: App) {
 
   if not app.draft.plan.has_demand() {
     warn("There's no demand yet. Press f to type it, or start with --forecast FILE.")
+  } else if wording.no_demand(app.draft.plan) is some(warning) {
+    warn(warning)
   }
 
   show_doubts(app)

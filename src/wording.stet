@@ -34,6 +34,14 @@ pub fn out_of_service(name: Str) -> Text {
   "The earlier plan leaves {name} out of service, but this plan runs it."
 }
 
+// Returns none if every hour has some demand.
+pub fn no_demand(plan: Plan) -> Text? {
+  claim (result is none) == every hour in plan.forecast { hour.demand_kw > 0 }
+
+  stretches = plan.stretches_without_demand().map(((from, to)) => "{clock(from)}-{clock(to)}")
+  if stretches.is_empty() { none } else { "The forecast for {stretches.join(", ")} has no demand." }
+}
+
 pub fn upset_day(date: time.Date) -> Text {
   "The plan for {day(date)} doesn't begin as this one ends. Open it to check."
 }
