@@ -933,3 +933,20 @@ test "a forecast that's only partly typed is pointed out, on the screen and the 
     quit(app)
   })
 }
+
+test "a running generator that's since been removed from the day before is pointed out on both"
+    with scenarios {
+  warning = "This plan takes CHP engine as running, but the earlier plan doesn't have it."
+  (keys, name) = each(("d", "CHP engine"), ("jjjd", "Diesel B"))
+  is_running = name == "CHP engine"
+  with_example(() => {
+    change_saturday("s", "7,170.67 after.")
+    expect is_saturday_upset(keys, "Removed {name}.") == is_running
+
+    app = launch_saturday()
+    press(app, "cx", if is_running { "with 1 warning." } else { "with 0 warnings." })
+    expect screen(app).lines().has(warning) == is_running and not screen(app).contains("Press c")
+    expect saturday_checks() == if is_running { [warning] } else { [] }
+    quit(app)
+  })
+}
