@@ -19,7 +19,7 @@ pub data App {
   saved_revision: Int = 0,  // the draft's, as it was opened or last saved
   save_problem: Text? = none,
   exported: Text? = none,  // what the file of instructions holds
-  handover: Handover = Handover {},
+  handover: Handover = :no_plan,
   earlier_plan: Plan? = none,  // the one that the handover is from
   next_plan: Plan? = none,     // the first that's later than this one
   has_clock_change: Bool = false,
@@ -43,7 +43,7 @@ pub fn App.doubts(self) -> List<Doubt> { @handover.doubts(@draft.plan) }
 // with the operators.
 pub fn App.upset_day(self) -> time.Date? {
   next = try @next_plan
-  handover = Handover { generators: @draft.plan.continued_on(next.date).generators }
+  handover = Handover.leaves(@draft.plan.continued_on(next.date).generators)
   if handover.doubts(next).is_empty() { none } else { next.date }
 }
 
@@ -167,7 +167,7 @@ pub fn App.repeat_earlier_schedule(edit self) uses nothing {
   claim if @draft.plan == before { identical(@draft, old @draft) } else { @draft.undoes_to(before) }
 
   earlier = @earlier_plan else {
-    @notice = if @handover.failure is none {
+    @notice = if @handover is :no_plan {
       "Nothing changed. There's no earlier plan."
     } else {
       "Nothing changed. The earlier plan can't be read."
@@ -199,9 +199,9 @@ pub fn App.carry_over_again(edit self) {
   }
 
   // A generator that the earlier plan has gets its hours, and any other keeps what was typed.
-  claim if has_distinct_names(@handover.generators) {
+  claim if has_distinct_names(@handover.generators()) {
     every i, generator in before.generators {
-      every earlier in @handover.generators {
+      every earlier in @handover.generators() {
         if has_same_name(earlier, generator) {
           @draft.plan.generators[i].carried == earlier.carried
         }
@@ -211,7 +211,7 @@ pub fn App.carry_over_again(edit self) {
 
   claim every i, generator in before.generators {
     @draft.plan.generators[i].carried == generator.carried
-      or any earlier in @handover.generators { has_same_name(earlier, generator) }
+      or any earlier in @handover.generators() { has_same_name(earlier, generator) }
   }
 
   differences = @handover.differences(@draft.plan)

@@ -4,8 +4,12 @@ import unicode
 import ./generator { Carried, Generator, Name }
 import ./plan { Plan, has_distinct_names, has_same_name }
 
-// The generators as the latest earlier plan leaves them, or else why that plan couldn't be read.
-pub data Handover { generators: List<Generator> = [], failure: Text? = none }
+// What's known of the latest earlier plan. It leaves its generators as a new day would begin them.
+pub type Handover = no_plan | unreadable(reason: Text) | leaves(generators: List<Generator>)
+
+pub fn Handover.generators(self) -> [Generator] {
+  if self is :leaves(generators) { generators } else { [] }
+}
 
 // `row` is a generator's position in the later plan, and `left` is what the earlier one leaves.
 pub type Doubt =
@@ -19,14 +23,14 @@ pub type Doubt =
 pub fn Handover.differences(self, plan: Plan) -> List<(Size, Carried)> {
   spec generators = plan.generators
   claim every (i, carried) in result {
-    i < generators.size and carried != generators[i].carried and any earlier in @generators {
+    i < generators.size and carried != generators[i].carried and any earlier in @generators() {
       has_same_name(earlier, generators[i]) and earlier.carried == carried
     }
   }
 
-  claim if has_distinct_names(@generators) {
+  claim if has_distinct_names(@generators()) {
     every i, generator in generators {
-      every earlier in @generators {
+      every earlier in @generators() {
         if has_same_name(earlier, generator) and earlier.carried != generator.carried {
           result.has((i, earlier.carried))
         }
@@ -34,7 +38,7 @@ pub fn Handover.differences(self, plan: Plan) -> List<(Size, Carried)> {
     }
   }
 
-  expected = Map.of(@generators, each => (unicode.name_key(each.name), each.carried))
+  expected = Map.of(@generators(), each => (unicode.name_key(each.name), each.carried))
   var differences = List<(Size, Carried)>()
   for i, generator in plan.generators {
     carried = expected.get(unicode.name_key(generator.name)) else continue
@@ -49,13 +53,13 @@ pub fn Handover.differences(self, plan: Plan) -> List<(Size, Carried)> {
 fn Handover.missing(self, plan: Plan) -> List<Generator> {
   claim every earlier: Generator {
     result.has(earlier)
-      == (@generators.has(earlier)
+      == (@generators().has(earlier)
         and (earlier.carried.is_on or earlier.carried.hours < earlier.min_hours_off)
         and every later in plan.generators { not has_same_name(earlier, later) })
   }
 
   names = name_keys(plan.generators)
-  @generators.filter(each => {
+  @generators().filter(each => {
     is_idle = not each.carried.is_on and each.carried.hours >= each.min_hours_off
     not is_idle and not names.has(unicode.name_key(each.name))
   })
@@ -69,12 +73,12 @@ fn Handover.run_despite_outage(self, plan: Plan) -> List<Generator> {
       == (plan.generators.has(later)
         and later.is_on.has(true)
         and later.marks[0] is not :out_of_service
-        and any earlier in @generators {
+        and any earlier in @generators() {
           has_same_name(earlier, later) and earlier.marks[0] is :out_of_service
         })
   }
 
-  left_out = name_keys(@generators.filter(each => each.begins_out_of_service()))
+  left_out = name_keys(@generators().filter(each => each.begins_out_of_service()))
   plan.generators.filter(each => {
     is_run = each.is_on.has(true) and not each.begins_out_of_service()
     is_run and left_out.has(unicode.name_key(each.name))
@@ -89,7 +93,7 @@ fn name_keys(generators: [Generator]) -> Set<Text> {
 pub fn Handover.doubts(self, plan: Plan) -> List<Doubt> {
   claim every doubt: Doubt {
     result.has(doubt) == match doubt {
-      :unchecked(reason) => @failure == reason
+      :unchecked(reason) => self == :unreadable(reason)
       :differs(row, left) => @differences(plan).has((row, left))
       :missing(name, left) => any each in @missing(plan) {
         each.name == name and each.carried == left
@@ -100,8 +104,8 @@ pub fn Handover.doubts(self, plan: Plan) -> List<Doubt> {
 
   // What the operators take a page with no doubts to mean: nothing that's left running or resting
   // is forgotten, or given other hours.
-  claim if result.is_empty() and has_distinct_names(@generators) {
-    every earlier in @generators {
+  claim if result.is_empty() and has_distinct_names(@generators()) {
+    every earlier in @generators() {
       every later in plan.generators {
         if has_same_name(earlier, later) { later.carried == earlier.carried }
       }
@@ -109,7 +113,7 @@ pub fn Handover.doubts(self, plan: Plan) -> List<Doubt> {
   }
 
   claim if result.is_empty() {
-    every earlier in @generators {
+    every earlier in @generators() {
       if earlier.carried.is_on or earlier.carried.hours < earlier.min_hours_off {
         any later in plan.generators { has_same_name(earlier, later) }
       }
@@ -118,7 +122,7 @@ pub fn Handover.doubts(self, plan: Plan) -> List<Doubt> {
 
   // Nor is one that's left out of service ever run, unless this day takes up its outage.
   claim if result.is_empty() {
-    every earlier in @generators {
+    every earlier in @generators() {
       every later in plan.generators {
         if has_same_name(earlier, later) and earlier.marks[0] is :out_of_service {
           later.marks[0] is :out_of_service or every is_on in later.is_on { not is_on }
@@ -127,8 +131,17 @@ pub fn Handover.doubts(self, plan: Plan) -> List<Doubt> {
     }
   }
 
+  // Nor do they rely on one that's running unless an earlier plan, if there is one, left it so.
+  claim if result.is_empty() and self is not :no_plan and has_distinct_names(@generators()) {
+    every later in plan.generators {
+      if later.carried.is_on {
+        any earlier in @generators() { has_same_name(earlier, later) and earlier.carried.is_on }
+      }
+    }
+  }
+
   var doubts = List<Doubt>()
-  if @failure is some(reason) { doubts.push(:unchecked(reason)) }
+  if self is :unreadable(reason) { doubts.push(:unchecked(reason)) }
   doubts
     + @differences(plan).map(((row, left)) => Doubt.differs(row, left))
     + @missing(plan).map(each => Doubt.missing(each.name, each.carried))

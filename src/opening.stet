@@ -2,13 +2,12 @@
 import time
 import ./app { App }
 import ./folder { load_first_after, load_instructions, load_latest_before, load_plan }
-import ./handover { Handover }
 import ./plan { Plan, has_distinct_names }
 import ./wording
 
 pub fn open_day(folder: Path, date: time.Date) -> App {
   claim if succeeds {
-    result.draft.plan.date == date and has_distinct_names(result.handover.generators)
+    result.draft.plan.date == date and has_distinct_names(result.handover.generators())
   }
 
   // A day that has a plan is never begun afresh, since that would be saved over it.
@@ -25,18 +24,18 @@ pub fn open_day(folder: Path, date: time.Date) -> App {
   claim if succeeds {
     load_latest_before(_, date) called and every load_latest_before(_, _) returned found {
       if found is some(earlier) {
-        result.handover.generators == earlier.continued_on(date).generators
+        result.handover is :leaves(left) and left == earlier.continued_on(date).generators
+      } else {
+        result.handover is :no_plan
       }
     }
   }
 
-  claim if succeeds and load_latest_before failed _ { result.handover.failure is not none }
+  claim if succeeds and load_latest_before failed _ { result.handover is :unreadable(_) }
 
   // The plan that can be repeated is the one that hours are carried over from.
   claim if succeeds {
-    every load_latest_before(_, _) returned found {
-      result.earlier_plan == found and result.handover.failure is none
-    }
+    every load_latest_before(_, _) returned found { result.earlier_plan == found }
   }
 
   claim if succeeds and load_latest_before failed _ { result.earlier_plan is none }
@@ -62,12 +61,12 @@ fn resume(folder: Path, plan: Plan) -> App {
 
   var app = App(plan)
   earlier = load_latest_before(folder, plan.date) catch e {
-    app.handover.failure = "{e}"
+    app.handover = :unreadable("{e}")
     return app
   }
 
   if earlier is some(found) {
-    app.handover.generators = found.continued_on(plan.date).generators
+    app.handover = :leaves(found.continued_on(plan.date).generators)
   }
 
   app.earlier_plan = earlier
@@ -96,6 +95,5 @@ fn begin(folder: Path, date: time.Date) -> App {
     notice.add(" Check that nothing has switched since.")
   }
 
-  handover = Handover { generators: plan.generators }
-  App { ..App(plan), handover, earlier_plan: earlier, notice }
+  App { ..App(plan), handover: :leaves(plan.generators), earlier_plan: earlier, notice }
 }

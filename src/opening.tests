@@ -13,8 +13,8 @@ const names = ["A", "B", "C"]
 
 type Days = Int where 1 <= it <= 3
 
-// What the later plan has in place of one of Friday's generators.
-type Change = kept | other_state | other_hours(Carried) | removed | renamed
+// What the later plan has in place of one of Friday's generators. Friday lacks one that's added.
+type Change = kept | other_state | other_hours(Carried) | removed | renamed | added
 
 table Cell | mark: Mark      | is_on: Bool {
   off      | :unmarked       | false
@@ -53,7 +53,7 @@ fn left_after(generator: Generator, days: Days) -> Carried {
 fn Unit.carried(self, days: Days) -> Carried {
   left = left_after(@on_friday(), days)
   match @change {
-    :kept | :removed | :renamed => left
+    :kept | :removed | :renamed | :added => left
     :other_state => Carried { ..left, is_on: not left.is_on }
     :other_hours(typed) => typed
   }
@@ -82,7 +82,7 @@ fn Unit.on_later_day(self, name: Str, days: Days) -> Generator {
 
 // Only a mark at 00:00 shows that the later day knows of Friday's outage.
 fn Unit.ignores_outage(self, days: Days) -> Bool {
-  if @last_hour is not :out or @change is :removed | :renamed { return false }
+  if @last_hour is not :out or @change is :removed | :renamed | :added { return false }
   later = @on_later_day("Any", days)
   later.marks[0] is not :out_of_service and later.is_on.count(is_on => is_on) > 0
 }
@@ -97,22 +97,32 @@ fn Unit.keeps_hours(self, days: Days) -> Bool {
   }
 }
 
+fn Unit.is_never_started(self, days: Days) -> Bool {
+  @change is :renamed | :added and @carried(days).is_on
+}
+
+fn Unit.later_name(self, i: Size) -> Text {
+  if @change is :renamed { "New {i}" } else { names[i] }
+}
+
 fn Unit.count_doubts(self, days: Days) -> Int {
-  [not @keeps_hours(days), @ignores_outage(days)].count(is_due => is_due)
+  [not @keeps_hours(days), @ignores_outage(days), @is_never_started(days)].count(is_due => is_due)
 }
 
 // Returns the later date.
 fn save_both(units: [Unit], days: Days) -> time.Date {
-  save_plan(".", campus(List.filled_by(units.size, i => Generator {
-    ..units[i].on_friday(),
-    name: names[i],
-  })))
+  var earlier = campus([])
+  for i, unit in units {
+    if unit.change is not :added {
+      earlier.generators.push(Generator { ..unit.on_friday(), name: names[i] })
+    }
+  }
 
+  save_plan(".", earlier)
   var later = Plan(time.Date { ..friday, day: friday.day + days })
   for i, unit in reverse units {
     if unit.change is :removed { continue }
-    name: Text = if unit.change is :renamed { "New {i}" } else { names[i] }
-    later.generators.push(unit.on_later_day(name, days))
+    later.generators.push(unit.on_later_day(unit.later_name(i), days))
   }
 
   save_plan(".", later)
@@ -129,6 +139,7 @@ test "the page names just the generators that it doesn't take as they were left"
     left = wording.carried(left_after(unit.on_friday(), days))
     expect page.contains("leaves {names[i]} {left},") == not unit.keeps_hours(days)
     expect page.contains("leaves {names[i]} out of service") == unit.ignores_outage(days)
+    expect page.contains("takes {unit.later_name(i)} as running") == unit.is_never_started(days)
   }
 
   expect page.contains("earlier plan") == units.any(unit => unit.count_doubts(days) > 0)
@@ -148,8 +159,12 @@ test "every screen names them too, or counts them" (units: [Unit; 3], days: Days
   for i, unit in units {
     left = wording.carried(left_after(unit.on_friday(), days))
     expect shown.contains("leaves {names[i]} {left}") == not unit.keeps_hours(days)
-    is_named = shown.contains("leaves {names[i]} out of service")
-    expect is_named == unit.ignores_outage(days) or (unlisted > 0 and not is_named)
+    for (words, is_due) in [
+      ("leaves {names[i]} out of service", unit.ignores_outage(days)),
+      ("takes {unit.later_name(i)} as running", unit.is_never_started(days)),
+    ] {
+      expect if shown.contains(words) { is_due } else { not is_due or unlisted > 0 }
+    }
   }
 
   expect shown.contains("list {unlisted} more to check") == (unlisted > 0)
@@ -166,4 +181,10 @@ test "the earlier day says so too, exactly when the two don't fit" (drawn: [Unit
     expect screen(open_day(".", friday)).contains("The plan for {wording.day(later)} doesn't begin")
       == units.any(unit => unit.count_doubts(days) > 0)
   }
+}
+
+test "with no earlier plan, nothing that's carried over is in doubt" (drawn: Generator) {
+  run_as_written()
+  save_plan(".", campus([drawn]))
+  expect open_day(".", friday).doubts().is_empty()
 }

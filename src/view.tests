@@ -233,7 +233,7 @@ test "carried hours are compared by name, whatever the order or the capitals" {
   left_on = Carried { is_on: true, hours: 1 }
   spare = Generator { ..diesel(""), name: "Spare" }
   var desk = Desk(campus([spare, diesel(""), engine("")]))
-  desk.app.handover.generators = [Generator { ..engine("", left_on), name: "ENGINE" }, diesel("")]
+  desk.app.handover = :leaves([Generator { ..engine("", left_on), name: "ENGINE" }, diesel("")])
   expect desk.press("").contains("The earlier plan leaves Engine on 1 h.")
   expect not desk.press("c").contains("The earlier plan")
   expect desk.app.draft.plan == campus([spare, diesel(""), engine("", left_on)])
@@ -242,18 +242,18 @@ test "carried hours are compared by name, whatever the order or the capitals" {
 
 test "hours that were typed on purpose don't hide a later generator's warning" {
   var desk = Desk(campus([engine(""), diesel("")]))
-  desk.app.handover.generators = [
+  desk.app.handover = :leaves([
     engine("", Carried { is_on: false, hours: 11 }),
     Generator { ..diesel(""), carried: Carried { is_on: true, hours: 1 } },
-  ]
+  ])
   expect desk.press("").contains("The earlier plan leaves Diesel on 1 h.")
 }
 
 test "a long list of doubts is counted, and leaves room for the chart" {
   var desk = Desk(campus([]))
   left_on = engine("", Carried { is_on: true, hours: 1 })
-  desk.app.handover.generators =
-    List.filled_by(40, i => Generator { ..left_on, name: "Unit {i + 1}" })
+  desk.app.handover =
+    :leaves(List.filled_by(40, i => Generator { ..left_on, name: "Unit {i + 1}" }))
   screen = desk.press("")
   expect screen.contains("leaves Unit 3 on") and screen.contains("list 37 more to check.")
   expect screen.contains("Covers any one loss")
@@ -578,7 +578,7 @@ test "the page and every screen name just the hours with no demand, whatever els
   var desk = Desk(plan)
   if has_other_doubts {
     left_on = engine("", Carried { is_on: true, hours: 1 })
-    desk.app.handover.generators = List.filled_by(4, i => Generator { ..left_on, name: "Unit {i}" })
+    desk.app.handover = :leaves(List.filled_by(4, i => Generator { ..left_on, name: "Unit {i}" }))
   }
 
   page = desk.app.instructions()
