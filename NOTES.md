@@ -56,10 +56,11 @@
   of that name, or that plan can't be read, the screen and the page say so. An export uses the typed
   ones.
 - The screen and the page also name a generator that this day doesn't have, if the earlier plan
-  leaves it running or with a rest to finish. So renaming a running one brings a warning that day.
-  No stop is ordered for it.
+  leaves it running or with a rest to finish. No stop is ordered for it.
 - They name one that the earlier plan has out of service at 23:00, if this day runs it in any hour
   and doesn't have it out of service at 00:00. No mark changes by itself, and `c` doesn't clear it.
+- They name one that's carried over as running, if there's an earlier plan and it has none of that
+  name. `c` doesn't clear that either. So renaming a running one brings two warnings that day.
 - Only a broken minimum time blocks an export. A shortfall, a surplus or a loss that can't be
   covered brings a warning. So does each of those doubts about the earlier plan, since the manager
   may know what really happened.
@@ -70,8 +71,9 @@
 - On a day when the clocks change, the page says so before any doubts, and that counts as one of the
   export's warnings.
 - The Instructions screen wraps a line that's too long for it.
-- While the next plan in the folder doesn't begin as this one ends, the program says so on the
-  screen and as it ends. That plan and its page are left as they are until that day is opened.
+- While the next plan in the folder has any doubt about this one, the program says that it doesn't
+  begin as this one ends, on the screen and as it ends. That plan and its page are left as they are
+  until that day is opened. A day before the first plan only says so once it's changed or exported.
 - A start gives its own load. A generator that keeps running gets a `set` row in each hour whose
   load differs from the hour before's, and always at 00:00 if it's carried over running.
 - Within an hour, the instructions give the starts, then the `set` rows, then the stops, each in the

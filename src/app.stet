@@ -16,6 +16,7 @@ pub type Tab = plan | hours | generators | instructions
 // `row` is the position of the selected generator, or 0 if there are none.
 pub data App {
   draft: Draft,
+  is_new: Bool = false,     // whether the day had no plan, and no save has been tried since
   saved_revision: Int = 0,  // the draft's, as it was opened or last saved
   save_problem: Text? = none,
   exported: Text? = none,  // what the file of instructions holds
@@ -42,6 +43,8 @@ pub fn App.doubts(self) -> List<Doubt> { @handover.doubts(@draft.plan) }
 // The date of the next plan, if that doesn't begin as this one now ends. Its page may already be
 // with the operators.
 pub fn App.upset_day(self) -> time.Date? {
+  // A first plan that's only been looked at isn't kept, so the next day has nothing to fit.
+  if @is_new and @handover is :no_plan { return none }
   next = try @next_plan
   handover = Handover.leaves(@draft.plan.continued_on(next.date).generators)
   if handover.doubts(next).is_empty() { none } else { next.date }

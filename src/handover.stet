@@ -17,6 +17,7 @@ pub type Doubt =
   | differs(row: Size, left: Carried)
   | missing(name: Name, left: Carried)
   | out_of_service(name: Name)
+  | never_started(name: Name)
 
 // The generators whose carried hours aren't what the earlier plan hands over, each with what that
 // does. Either the earlier plan has changed since, or the user knows that it wasn't followed.
@@ -85,6 +86,21 @@ fn Handover.run_despite_outage(self, plan: Plan) -> List<Generator> {
   })
 }
 
+// The generators that the plan takes as running, though the earlier plan has none of their names.
+fn Handover.never_started(self, plan: Plan) -> List<Generator> {
+  claim every later: Generator {
+    result.has(later)
+      == (plan.generators.has(later)
+        and later.carried.is_on
+        and self is :leaves(left)
+        and every earlier in left { not has_same_name(earlier, later) })
+  }
+
+  :leaves(left) = self else return []
+  names = name_keys(left)
+  plan.generators.filter(each => each.carried.is_on and not names.has(unicode.name_key(each.name)))
+}
+
 fn name_keys(generators: [Generator]) -> Set<Text> {
   Set.of(generators.map(each => unicode.name_key(each.name)))
 }
@@ -99,6 +115,7 @@ pub fn Handover.doubts(self, plan: Plan) -> List<Doubt> {
         each.name == name and each.carried == left
       }
       :out_of_service(name) => any each in @run_despite_outage(plan) { each.name == name }
+      :never_started(name) => any each in @never_started(plan) { each.name == name }
     }
   }
 
@@ -146,4 +163,5 @@ pub fn Handover.doubts(self, plan: Plan) -> List<Doubt> {
     + @differences(plan).map(((row, left)) => Doubt.differs(row, left))
     + @missing(plan).map(each => Doubt.missing(each.name, each.carried))
     + @run_despite_outage(plan).map(each => Doubt.out_of_service(each.name))
+    + @never_started(plan).map(each => Doubt.never_started(each.name))
 }

@@ -65,6 +65,7 @@ fn doubt_text(plan: Plan, doubt: Doubt) -> Text {
     }
     :missing(name, left) => wording.missing(name, left)
     :out_of_service(name) => wording.out_of_service(name)
+    :never_started(name) => wording.never_started(name)
   }
 }
 

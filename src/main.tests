@@ -950,3 +950,19 @@ test "a running generator that's since been removed from the day before is point
     quit(app)
   })
 }
+
+test "a day before the first plan only upsets that plan once it's saved" with scenarios {
+  (keys, is_saved) = each(("", false), ("x", true), ("g5\r", true))
+  with_example(() => {
+    thursday = launch("plans --date 2027-01-07", "This is the first plan.")
+    thursday.type_text(keys)
+    wait(1s)
+    expect screen(thursday).contains("The plan for Fri 2027-01-08 doesn't begin") == is_saved
+    quit(thursday)
+    expect thursday.stderr().contains("doesn't begin") == is_saved
+
+    friday = launch(on_friday, "Gas turbine")
+    expect screen(friday).contains("takes CHP engine as running") == is_saved
+    quit(friday)
+  })
+}

@@ -86,7 +86,7 @@ fn begin(folder: Path, date: time.Date) -> App {
 
   earlier = load_latest_before(folder, date) else {
     notice = "This is the first plan. Press g to say how much the grid can supply."
-    return App { ..App(Plan(date)), notice }
+    return App { ..App(Plan(date)), is_new: true, notice }
   }
 
   plan = earlier.continued_on(date)
@@ -95,5 +95,11 @@ fn begin(folder: Path, date: time.Date) -> App {
     notice.add(" Check that nothing has switched since.")
   }
 
-  App { ..App(plan), handover: :leaves(plan.generators), earlier_plan: earlier, notice }
+  App {
+    ..App(plan),
+    is_new: true,
+    handover: :leaves(plan.generators),
+    earlier_plan: earlier,
+    notice,
+  }
 }

@@ -16,6 +16,7 @@ pub fn save_changes(folder: Path, edit app: App) {
 }
 
 fn save(folder: Path, edit app: App) {
+  app.is_new = false
   save_plan(folder, app.draft.plan)
   app.saved_revision = app.draft.revision
   app.save_problem = none

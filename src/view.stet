@@ -124,6 +124,7 @@ fn doubt_text(app: App, doubt: Doubt) -> Text {
     }
     :missing(name, left) => wording.missing(name, left)
     :out_of_service(name) => wording.out_of_service(name)
+    :never_started(name) => wording.never_started(name)
   }
 }
 

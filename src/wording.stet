@@ -34,6 +34,10 @@ pub fn out_of_service(name: Str) -> Text {
   "The earlier plan leaves {name} out of service, but this plan runs it."
 }
 
+pub fn never_started(name: Str) -> Text {
+  "This plan takes {name} as running, but the earlier plan doesn't have it."
+}
+
 // Returns none if every hour has some demand.
 pub fn no_demand(plan: Plan) -> Text? {
   claim (result is none) == every hour in plan.forecast { hour.demand_kw > 0 }
