@@ -619,9 +619,7 @@ test "two long names that differ at the end can be told apart" with scenarios {
 
 // The hours that each generator runs in a saved plan, such as "3-5 7-11".
 fn saved_runs(path: Str = friday_file) -> List<Text> {
-  wait(100ms)
-  plan = json.decode<Plan>(read_file(path) else panic("it wasn't saved"))
-  plan.generators.map(generator => {
+  saved_plan(path).generators.map(generator => {
     var edges = List<Int>()
     for hour, is_on in generator.is_on[..] + [false] {
       if is_on == (edges.size % 2 == 0) { edges.push(hour) }
@@ -964,5 +962,34 @@ test "a day before the first plan only upsets that plan once it's saved" with sc
     friday = launch(on_friday, "Gas turbine")
     expect screen(friday).contains("takes CHP engine as running") == is_saved
     quit(friday)
+  })
+}
+
+fn saved_plan(path: Str) -> Plan {
+  wait(100ms)
+  json.decode<Plan>(read_file(path) else panic("it wasn't saved"))
+}
+
+test "a forecast that replaces corrections says so, and one u brings them back" with scenarios {
+  with_example(() => {
+    first = launch_saturday()
+    expect not screen(first).contains("changed")
+    press(first, "f2400\rlf\t\t0.09\r", "0.0900")
+    quit(first)
+    corrected = saved_plan(saturday_file)
+    expect corrected.forecast[0].demand_kw == 2400
+
+    second = launch_saturday()
+    expect screen(second)
+      .contains("2 hours changed with the new forecast. Press u to bring them back.")
+    expect screen(second).contains("Cost 8,207.97")
+    press(second, "u", "Undone.")
+    expect saved_plan(saturday_file) == corrected
+    press(second, "U", "Cost 8,207.97")
+    quit(second)
+
+    third = launch_saturday()
+    expect not screen(third).contains("changed")
+    quit(third)
   })
 }
