@@ -5,6 +5,8 @@ import server/scenarios {
   HostProcess, becomes_true, read_file, power_loss, run_command, set_disk_fault, start_command,
   wait, write_file,
 }
+import ./amounts { Hour }
+import ./generator { Generator }
 import ./plan { Plan }
 import ./samples { campus, diesel, engine }
 
@@ -991,5 +993,60 @@ test "a forecast that replaces corrections says so, and one u brings them back" 
     third = launch_saturday()
     expect not screen(third).contains("changed")
     quit(third)
+  })
+}
+
+type Figure = demand | solar | price
+
+// All that can compete for the screen as a day opens.
+data Crowding {
+  lost_generators: [u8?; 4],  // for each that the day before leaves running, the words in its name
+  is_next_plan_damaged: Bool,
+  has_stale_export: Bool,
+  has_clock_change: Bool,
+}
+
+test "whatever a forecast replaces is counted and can be undone, on however crowded a screen" (
+  corrections: List<(Hour, Figure)>,
+  crowding: Crowding,
+) with scenarios {
+  date = time.Date { year: 2027, month: 3, day: 14 }
+  var saved = Plan { ..campus([engine("")]), date, forecast: read_forecast(forecast_file(24)) }
+  for (hour, figure) in corrections {
+    match figure {
+      :demand => saved.forecast[hour].demand_kw = 0
+      :solar => saved.forecast[hour].solar_kw = 1
+      :price => saved.forecast[hour].price = 0.2501
+    }
+  }
+
+  var earlier = campus([])
+  for i, lost in crowding.lost_generators {
+    words = lost else continue
+    earlier.generators.push(Generator {
+      ..engine("#".repeat(24)),
+      name: "{i}{" Unit".repeat(words)}",
+    })
+  }
+
+  with_example(if crowding.has_clock_change { us_eastern } else { "UTC0" }, () => {
+    write_file(friday_file, json.encode(earlier))
+    write_file("plans/{date}.json", json.encode(saved))
+    write_file("new.csv", forecast_file(24))
+    if crowding.is_next_plan_damaged { write_file("plans/2027-03-15.json", "?") }
+    if crowding.has_stale_export { write_file("plans/{date}-instructions.txt", "old") }
+
+    app = launch("plans --date {date} --forecast new.csv", "{date}")
+    said = screen(app).lines().filter(line => line.contains("changed")).map(line => Text(line))
+    expect said == match Set.of(corrections.map(correction => correction.0)).size {
+      0 => []
+      1 => ["1 hour changed with the new forecast. Press u to bring it back."]
+      count => ["{count} hours changed with the new forecast. Press u to bring them back."]
+    }
+
+    expect saved_plan("plans/{date}.json").forecast == read_forecast(forecast_file(24))
+    app.type_text("u")
+    quit(app)
+    expect saved_plan("plans/{date}.json") == saved
   })
 }
