@@ -83,6 +83,8 @@
   is, and the program says so on the screen and as it ends.
 - An export that fails may still have replaced the file. The program reads it again then and as it
   ends, and says so if it can't.
+- `--forecast` replaces the whole forecast, as one step to undo. If that changes a saved plan, the
+  opening screen counts the hours in which any figure changed, and offers `u`, until the first key.
 - A new day's file isn't written until something is changed, loaded or exported.
 - A save follows a change within a tenth of a second. If it fails, it's tried every two seconds, and
   a plan that's still unsaved at the end is printed, with exit code 1.

@@ -6,7 +6,7 @@ import ./form { Form, Refusal, Subject }
 import ./generator { Carried, Generator, Mark }
 import ./handover { Doubt, Handover }
 import ./instructions { check_lines, write_instructions }
-import ./plan { Plan, has_copied_hours, has_distinct_names, has_same_name }
+import ./plan { Forecast, Plan, has_copied_hours, has_distinct_names, has_same_name }
 import ./suggestion { differs_only_in_schedule, suggest }
 import ./switching { TooSoon, keeps_all_minimums }
 import ./wording
@@ -185,6 +185,21 @@ pub fn App.repeat_earlier_schedule(edit self) uses nothing {
   outcome = wording.repeated(earlier.date, @draft.revision != revision_before)
   @notice = "{outcome}\n{@costs_and_problems(cost_before)}"
   if refused > 0 { @notice.add("\n{wording.marks_kept(refused)}") }
+}
+
+// A saved plan's forecast may have been corrected by hand, so replacing it is never silent.
+pub fn App.replace_forecast(edit self, forecast: [Forecast; hours_in_day]) {
+  spec before = old @draft.plan
+  claim @draft.plan == Plan { ..before, forecast }
+  claim if @draft.plan != before { @draft.undoes_to(before) }
+
+  var changed = 0
+  for hour, figures in forecast {
+    if figures != @draft.plan.forecast[hour] { changed += 1 }
+  }
+
+  @draft.change(plan => plan.forecast = forecast)
+  if changed > 0 and not @is_new { @notice = "{wording.forecast_replaced(changed)}\n{@notice}" }
 }
 
 fn App.costs_and_problems(self, cost_before: Money) -> Text {

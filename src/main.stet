@@ -76,16 +76,16 @@ fn prepare(options: Options) -> App {
   local = zone.local(system.time_zone())
   date = options.date else tomorrow(local)
   var app = open_day(options.folder.path(), date)
+  app.has_clock_change = has_clock_change(local, date)
+  if app.has_clock_change { app.notice = "{wording.clock_change} {app.notice}" }
+
   if options.forecast is some(file) {
     forecast = read_forecast(io.read_text(file.path())) catch e {
       fail BadForecast { reason: "{e}" }
     }
 
-    app.draft.change(plan => plan.forecast = forecast)
+    app.replace_forecast(forecast)
   }
-
-  app.has_clock_change = has_clock_change(local, date)
-  if app.has_clock_change { app.notice = "{wording.clock_change} {app.notice}" }
 
   app
 }

@@ -100,7 +100,8 @@ fn status_line(app: App) {
   if app.upset_day() is some(date) { warn(wording.upset_day(date)) }
   if app.has_stale_export() { warn("The exported instructions are out of date.") }
 
-  if not app.notice.is_empty() { warn(app.notice) }
+  // On a crowded screen, each paragraph keeps at least a row.
+  for line in app.notice.lines() { warn(line) }
   ui.label("{key_hints(app.tab)}  x export  ? help  q quit", style: Style { dim: true })
 }
 

@@ -102,6 +102,11 @@ pub fn marks_kept(hours: Int) -> Text {
   "{hours.with_noun("hour wasn't", "hours weren't")} copied, because of this day's marks."
 }
 
+pub fn forecast_replaced(hours: Int) -> Text {
+  them = if hours == 1 { "it" } else { "them" }
+  "{hours.with_noun("hour", "hours")} changed with the new forecast. Press u to bring {them} back."
+}
+
 pub fn hours_with_problems(problems: [Problem]) -> Text {
   match Set.of(problems.map(problem => problem.hour)).size {
     0 => "No hours have problems."
