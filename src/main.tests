@@ -1050,3 +1050,42 @@ test "whatever a forecast replaces is counted and can be undone, on however crow
     expect saved_plan("plans/{date}.json") == saved
   })
 }
+
+const file_changed = "the day's file has changed"
+
+test "a change that another copy saved, in a copy of the folder, isn't saved over" with scenarios {
+  with_example(() => {
+    first = launch(on_friday, "CHP engine")
+    io.rename("plans", "plans.old")
+    write_file(friday_file, example_plan)
+    change_friday("g2000\r", "Cost")
+
+    press(first, " ", "Not saved: {file_changed}")
+    first.type_text("q")
+    expect first.wait_for_exit(5s) == 1 and first.stderr().contains(file_changed)
+    expect first.terminal_output().contains(`"grid_limit_kw": 2500`)
+    expect saved_friday().grid_limit_kw == 2000
+  })
+}
+
+test "x doesn't save over a file that was edited by hand, and writes no page" with scenarios {
+  edited = example_plan.utf8_lossy().replace(`"grid_limit_kw": 2500`, `"grid_limit_kw": 2000`)
+  with_example(() => {
+    app = launch(on_friday, "CHP engine")
+    write_file(friday_file, edited)
+    press(app, "x", "Not exported: {file_changed}")
+    quit(app)
+    expect read_file(friday_page) is none and saved_friday().grid_limit_kw == 2000
+  })
+}
+
+test "a file that's replaced by an exact copy is saved as usual" with scenarios {
+  with_example(() => {
+    app = launch(on_friday, "CHP engine")
+    write_file("copy.json", example_plan)
+    io.rename("copy.json", friday_file)
+    app.type_text(" ")
+    quit(app)
+    expect saved_runs()[0] == "1-24"
+  })
+}
