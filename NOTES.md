@@ -89,6 +89,10 @@
 - A save follows a change within a tenth of a second. If it fails, it's tried every two seconds, and
   a plan that's still unsaved at the end is printed, with exit code 1.
 - One copy of the program at a time can have a folder open.
+- A save fails if the day's file has other bytes than this copy last read or wrote, or has appeared
+  since. A version that it tried and failed to save counts as its own, and a deleted file is written
+  again. Saving resumes if the file is put back or removed.
+- An export saves first, so it's refused then too. With no unsaved change, the exit code is still 0.
 - A damaged plan or forecast is refused, and nothing is changed. A broken link counts as damaged. A
   day that has a plan still opens, with a warning, if the plan before or after it is damaged.
 - A plan that leaves out any hour's demand, solar or price is damaged, even if `--forecast` would

@@ -1,9 +1,11 @@
 // The folder that holds a plan for each day, in a file that's named for its date.
+import file_changes
 import io
 import json { Json }
 import time
 import ./amounts { Kw, Price }
 import ./plan { Plan, has_distinct_names }
+import ./versions { OwnVersions }
 
 pub data BadPlan { date: time.Date, reason: Text }
 
@@ -17,8 +19,16 @@ pub InUse is Shown {
   fn text(self) -> Text { "another dayplan has that folder open" }
 }
 
-// Creates the folder if it's new, and keeps other copies of the program out, since each would save
-// over the other's changes.
+pub data FileChanged {}
+
+pub FileChanged is Shown {
+  fn text(self) -> Text {
+    "the day's file has changed since this copy last read or wrote it"
+  }
+}
+
+// Creates the folder if it's new, and keeps other copies of the program out, since each would keep
+// the other from saving.
 pub fn lock_folder(folder: Path) -> io.Lock {
   io.make_folders(folder)
   io.lock("{folder}/", 0s) catch io.Error { reason: :busy, .. } { fail InUse {} }
@@ -28,7 +38,9 @@ pub fn instructions_name(date: time.Date) -> Text { "{date}-instructions.txt" }
 
 fn plan_name(date: time.Date) -> Text { "{date}.json" }
 
-// Returns none if that day has no plan yet.
+fn plan_path(folder: Path, date: time.Date) -> Path { "{folder}/{plan_name(date)}" }
+
+// Reads the plan that's to be edited, and so saved over. Returns none if that day has none yet.
 pub fn load_plan(folder: Path, date: time.Date) -> Plan? {
   claim if succeeds and result is some(plan) {
     plan.date == date and has_distinct_names(plan.generators)
@@ -39,11 +51,14 @@ pub fn load_plan(folder: Path, date: time.Date) -> Plan? {
     any io.list_names returned names { not names.has(plan_name(date)) }
   }
 
-  read_plan(folder, date) catch io.Error(e) {
+  saved = io.read(plan_path(folder, date)) catch io.Error(e) {
     // A broken link is missing too, but it's listed.
     if e.reason is :missing and not io.list_names(folder).has(plan_name(date)) { return none }
     fail e
   }
+
+  OwnVersions.keep_only(date, saved)
+  parse_plan(saved, date)
 }
 
 // A Plan's saved format takes a figure that's left out of its forecast for 0. These have no
@@ -60,7 +75,10 @@ fn decode_plan(saved: [u8]) -> Plan {
 }
 
 fn read_plan(folder: Path, date: time.Date) -> Plan {
-  saved = io.read("{folder}/{plan_name(date)}")
+  parse_plan(io.read(plan_path(folder, date)), date)
+}
+
+fn parse_plan(saved: [u8], date: time.Date) -> Plan {
   plan = decode_plan(saved) catch e {
     fail BadPlan { date, reason: if e.path.is_empty() { e.reason } else { "{e.path} {e.reason}" } }
   }
@@ -114,8 +132,28 @@ fn latest_before(dates: [time.Date], date: time.Date) -> time.Date? {
 
 pub fn plan_text(plan: Plan) -> Text { json.pretty(json.encode(plan)) + "\n" }
 
+// The folder's lock doesn't keep out an editor, or a copy of the program that came after the folder
+// was replaced. So this fails with FileChanged if the file holds someone else's version.
 pub fn save_plan(folder: Path, plan: Plan) {
-  io.save("{folder}/{plan_name(plan.date)}", plan_text(plan))
+  claim never uses files except [files.read, file_changes.Snapshot.replace_if_unchanged]
+  claim before file_changes.Snapshot.replace_if_unchanged(replaced, _, _) {
+    if replaced.bytes is some(found) {
+      any OwnVersions.has(date, contents) returned true { date == plan.date and contents == found }
+    }
+  }
+
+  path = plan_path(folder, plan.date)
+  seen = file_changes.snapshot(path)
+  if seen.bytes is some(found) and not OwnVersions.has(plan.date, found) { fail FileChanged {} }
+
+  // A save that fails may still have replaced the file.
+  contents = plan_text(plan).into_bytes()
+  OwnVersions.add(plan.date, contents)
+  seen.replace_if_unchanged(path, contents) catch io.Error { reason: :changed, .. } {
+    fail FileChanged {}
+  }
+
+  OwnVersions.keep_only(plan.date, contents)
 }
 
 // Returns none if that day's haven't been exported.

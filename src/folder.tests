@@ -2,8 +2,9 @@ import file_details
 import system { FakeDisk }
 import ./generator { no_marks }
 import ./samples { campus, diesel, engine, friday }
+import ./versions { OwnVersions, Versions }
 
-with Fs, Disk, FileInfo, FileControl = FakeDisk.new()
+with Fs, Disk, FileInfo, FileControl = FakeDisk.new(), OwnVersions = Versions {}
 
 const example_plan: [u8] = embed "../example/2027-01-08.json"
 

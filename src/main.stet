@@ -14,6 +14,7 @@ import ./folder { lock_folder, plan_text }
 import ./forecast_csv { read_forecast }
 import ./opening { open_day }
 import ./saving { autosave, export, reread_export, save_and_suggest, save_changes }
+import ./versions { OwnVersions, Versions }
 import ./view
 import ./wording
 
@@ -103,6 +104,10 @@ fn warn_of_stale_export(folder: Path, edit app: App) {
 }
 
 fn main() -> u8 {
+  with OwnVersions = Versions {} { plan_day() }
+}
+
+fn plan_day() -> u8 {
   // However the screen ends, there's a last try at saving.
   claim after ui.run returned _ { save_changes called }
 

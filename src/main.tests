@@ -393,6 +393,7 @@ test "an undo is saved after an export that failed once it had replaced the plan
       change_and_undo(is_exported: true).wait_for_exit(10m)
     })
 
+    expect read_file(friday_page) is none  // So the fault did hit the plan's save.
     expect exit_code == 0 and saved_friday() == campus([engine("###"), diesel("")])
   })
 }
@@ -730,7 +731,7 @@ test "a change that's typed just before s doesn't wait for the search to be save
   with_friday_planned(() => {
     app = launch(on_friday, "Engine")
     app.type_text("jos")
-    wait(10ms)
+    wait(30ms)  // That's long enough for a save, and too short for autosave's timer.
     power_loss()
     expect saved_friday() == campus([engine("###"), diesel("X")])
   })

@@ -5,9 +5,10 @@ import ./amounts { Hour, hours_in_day, max_hours }
 import ./folder { save_plan }
 import ./generator { Carried, Generator, Mark, no_marks }
 import ./samples { campus, friday }
+import ./versions { OwnVersions, Versions }
 import ./view
 
-with Fs, Disk, FileInfo, FileControl = FakeDisk.new()
+with Fs, Disk, FileInfo, FileControl = FakeDisk.new(), OwnVersions = Versions {}
 
 const names = ["A", "B", "C"]
 
