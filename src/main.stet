@@ -103,14 +103,7 @@ fn warn_of_stale_export(folder: Path, edit app: App) {
   }
 }
 
-fn main() -> u8 {
-  with OwnVersions = Versions {} { plan_day() }
-}
-
 fn plan_day() -> u8 {
-  // However the screen ends, there's a last try at saving.
-  claim after ui.run returned _ { save_changes called }
-
   options = cli.read<Options>("dayplan") catch e { return cli.report(e) }
   folder = options.folder.path()
   _lock = lock_folder(folder) catch e { return complain("{e}") }
@@ -133,4 +126,11 @@ fn plan_day() -> u8 {
     :quit => 0
     :interrupted => 130  // as a shell reports Ctrl-C
   }
+}
+
+fn main() -> u8 {
+  // However the screen ends, there's a last try at saving.
+  claim after ui.run returned _ { save_changes called }
+
+  with OwnVersions = Versions {} { plan_day() }
 }

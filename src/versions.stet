@@ -1,5 +1,4 @@
-// What each day's file can hold if nobody else has changed it since this copy last read or wrote
-// it.
+// What each day's file can hold, unless someone has changed it since this copy read or wrote it.
 import time
 
 // This is kept apart from the App, since the screen can take an event back, but not its save.
