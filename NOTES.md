@@ -1,9 +1,7 @@
 # Notes
 
 ## Open questions
-- Should `y` give way to this day's marks? Its ticket asks for all 24 hours and doesn't mention
-  marks, but copying over one could break rule 13. So a marked hour stays as it is, and the screen
-  says so. To have it copied, clear the mark and press `y` again.
+None.
 
 ## Rules that must always hold
 1. Each hour's supply, plus its shortfall, less its surplus, is exactly its demand, in whole
