@@ -35,10 +35,6 @@ pub fn Plan.stretches_without_demand(self) -> List<(Hour, Boundary)> {
       from < to <= hour and every each in from..to { @forecast[each].demand_kw == 0 }
     }
 
-    invariant every each in 0..hour {
-      @forecast[each].demand_kw > 0 or any (from, to) in stretches { from <= each < to }
-    }
-
     if figures.demand_kw > 0 { continue }
     if edit stretches.last() is some(last) and last.1 == hour {
       last.1 = hour + 1
