@@ -1,12 +1,10 @@
 import file_details
 import system { FakeDisk }
 import ./generator { no_marks }
-import ./samples { campus, diesel, engine, friday }
+import ./samples { campus, diesel, engine, example_plan, friday }
 import ./versions { OwnVersions, Versions }
 
 with Fs, Disk, FileInfo, FileControl = FakeDisk.new(), OwnVersions = Versions {}
-
-const example_plan: [u8] = embed "../example/2027-01-08.json"
 
 test "a plan reads back as it was saved" (drawn: Plan) {
   run_as_written()

@@ -1,6 +1,7 @@
 import ./amounts { Kw }
 import ./generator { Carried }
 import ./plan { Forecast }
+import ./reading { hours_in }
 import ./samples { campus, diesel, engine }
 import ./switching { TooSoon }
 
@@ -105,16 +106,8 @@ test "an operator who has only the page runs the plan, and is warned of each bad
     == units.all(unit => unit.is_on.all(each => each == unit.carried.is_on))
 
   for unit in units {
-    var marked = List<Int>()
-    for line in orders.lines() {
-      times = line.strip_prefix("Out of service: {unit.name} ") else continue
-      (some(from), some(to)) =
-        (times[..2].to_int(), times[6..8].to_int()) else panic("they're times")
-      expect from < to and marked.all(hour => hour < from - 1)
-      for hour in from..to { marked.push(hour) }
-    }
-
-    expect marked == List
+    outages = orders.lines().filter_map(line => line.strip_prefix("Out of service: {unit.name} "))
+    expect hours_in(outages) == List
       .filled_by(hours_in_day, hour => hour)
       .filter(hour => unit.marks[hour] is :out_of_service)
   }

@@ -8,8 +8,10 @@ import server/scenarios {
 }
 import ./amounts { Hour }
 import ./generator { Generator }
+import ./keys { ctrl_c, end }
 import ./plan { Plan }
-import ./samples { campus, diesel, engine }
+import ./reading { checks_on, lines_under, table_rows }
+import ./samples { campus, diesel, engine, example_forecast, example_plan }
 
 const on_friday = "plans --date 2027-01-08"
 const friday_file = "plans/2027-01-08.json"
@@ -59,7 +61,7 @@ test "with no date, it plans the day after today in the local time zone" with sc
 test "Ctrl-C isn't a success" with scenarios {
   with_friday_planned(() => {
     app = launch(on_friday, "Engine")
-    app.type_text("\x03")
+    app.type_text(ctrl_c)
     expect app.wait_for_exit(5s) == 130
   })
 }
@@ -203,7 +205,6 @@ test "an export that fails says so" with scenarios {
 
 const on_saturday = "plans --date 2027-01-09"
 const saturday_page = "plans/2027-01-09-instructions.txt"
-const end = "\x1b[F"
 
 test "a run that begins late on one day has to be finished on the next" with scenarios {
   with_friday_planned(() => {
@@ -439,9 +440,6 @@ test "a change that's still waiting to be saved survives the loss of the termina
   })
 }
 
-const example_plan: [u8] = embed "../example/2027-01-08.json"
-const example_forecast: [u8] = embed "../example/forecast.csv"
-
 // The keys that README.md gives, up to the export.
 const walk_through = "njj LLLL"
 
@@ -451,14 +449,6 @@ fn with_example(time_zone: Str = "UTC0", story: fn()) {
 }
 
 fn read_page(path: Str) -> Text { read_file(path) else panic("it wasn't exported") }
-
-// The rows of a page's table, without their padding.
-fn table_rows(page: Str) -> List<Text> {
-  page.lines()
-    .map(line => line.words().map(word => Text(word)))
-    .filter(words => words is [_, "START" | "set" | "STOP", ..])
-    .map(words => words.join(" "))
-}
 
 test "the walk-through's page gives every load" with scenarios {
   with_example(() => {
@@ -566,7 +556,7 @@ test "any clock change comes first on its own day's page alone, and is counted" 
     app = launch("plans --date {date} --forecast forecast.csv", "CHP engine")
     press(app, "{keys}x", "Exported")
     page = read_page("plans/{date}-instructions.txt")
-    checks = lines_under(page, "Check before switching anything")
+    checks = checks_on(page)
     if time_zone == changing_zone and days_after == 0 {
       expect checks.find(clocks_line) == 0
     } else {
@@ -577,11 +567,6 @@ test "any clock change comes first on its own day's page alone, and is counted" 
     expect screen(app).contains("with {checks.size + lines_under(page, "Warnings").size} warnings.")
     quit(app)
   })
-}
-
-fn lines_under(page: Str, heading: Str) -> List<Text> {
-  rest = page.cut_text("\n{heading}\n").1 else return []
-  rest.cut_text("\n\n").0.lines().map(line => Text(line))
 }
 
 test "a plan that has lost a figure is refused, though one that's written as 0 isn't"
@@ -869,9 +854,7 @@ fn is_saturday_upset(keys: Str = "", expected: Str = "CHP engine") -> Bool {
   is_shown
 }
 
-fn saturday_checks() -> List<Text> {
-  lines_under(read_page(saturday_page), "Check before switching anything")
-}
+fn saturday_checks() -> List<Text> { checks_on(read_page(saturday_page)) }
 
 test "an outage that's entered after the next day was planned is pointed out on both days"
     with scenarios {

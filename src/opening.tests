@@ -1,12 +1,11 @@
 // These tests save two days that may not fit together, and read what people are then told.
 import system { FakeDisk }
-import extra/term_ui as ui
 import ./amounts { Hour, hours_in_day, max_hours }
+import ./desk { screen_of }
 import ./folder { save_plan }
 import ./generator { Carried, Generator, Mark, no_marks }
 import ./samples { campus, friday }
 import ./versions { OwnVersions, Versions }
-import ./view
 
 with Fs, Disk, FileInfo, FileControl = FakeDisk.new(), OwnVersions = Versions {}
 
@@ -146,16 +145,9 @@ test "the page names just the generators that it doesn't take as they were left"
   expect page.contains("earlier plan") == units.any(unit => unit.count_doubts(days) > 0)
 }
 
-fn screen(take app: App) -> Text {
-  var shown = app, session = ui.Session.new((80, 24))
-  session
-    .render((edit provider) => with ui.View = edit provider { _ = view.show(edit shown) })
-    .text()
-}
-
 test "every screen names them too, or counts them" (units: [Unit; 3], days: Days, tab: app.Tab) {
   run_as_written()
-  shown = screen(App { ..open_day(".", save_both(units, days)), tab })
+  shown = screen_of(App { ..open_day(".", save_both(units, days)), tab })
   unlisted = units.sum(unit => unit.count_doubts(days)) - 3
   for i, unit in units {
     left = wording.carried(left_after(unit.on_friday(), days))
@@ -179,7 +171,8 @@ test "the earlier day says so too, exactly when the two don't fit" (drawn: [Unit
     units = drawn[from..to]
     later = save_both(units, days)
     save_plan(".", Plan(time.Date { ..later, month: 2 }))  // It's only the next plan that counts.
-    expect screen(open_day(".", friday)).contains("The plan for {wording.day(later)} doesn't begin")
+    expect screen_of(open_day(".", friday))
+        .contains("The plan for {wording.day(later)} doesn't begin")
       == units.any(unit => unit.count_doubts(days) > 0)
   }
 }

@@ -63,3 +63,19 @@ pub fn campus(generators: [Generator]) -> Plan {
     generators,
   }
 }
+
+// It has a problem of every kind.
+pub fn busy_day() -> Plan {
+  var plan = campus([engine("######", Carried { is_on: true, hours: 30 }), diesel("..##.#")])
+  plan.generators[1].min_hours_off = 2
+  plan.forecast[1] = Forecast { demand_kw: 150, price: -0.05 }
+  plan.forecast[3] = Forecast { demand_kw: 2500, price: 0.5 }
+  plan
+}
+
+pub fn thursday(generators: [Generator]) -> Plan {
+  Plan { ..campus(generators), date: time.Date { ..friday, day: 7 } }
+}
+
+pub const example_plan: [u8] = embed "../example/2027-01-08.json"
+pub const example_forecast: [u8] = embed "../example/forecast.csv"

@@ -2,9 +2,7 @@ import json
 import ./generator { Carried, no_marks }
 import ./model { best_rank, random_plan, rank_of }
 import ./plan { Forecast }
-import ./samples { campus, diesel, engine }
-
-const example_plan: [u8] = embed "../example/2027-01-08.json"
+import ./samples { campus, diesel, engine, example_plan }
 
 test "a refusal gives the first reason that applies" {
   stuck = engine("XRX")

@@ -1,41 +1,12 @@
-// A Session runs the view with no terminal.
-import time
 import ./amounts { Hour, Kw, max_hours }
 import ./cover { Cover }
+import ./desk { Desk }
 import ./generator { Carried, Generator }
+import ./keys { down, end, escape, right, shift_right }
 import ./plan { Forecast, Plan }
-import ./samples { campus, diesel, engine, friday, schedule }
+import ./reading { hours_in, squeezed }
+import ./samples { busy_day, campus, diesel, engine, schedule, thursday }
 import ./sheet { HourResult, Sheet }
-
-const down = "\x1b[B"
-const right = "\x1b[C"
-const shift_right = "\x1b[1;2C"
-const escape = "\x1b"
-const end = "\x1b[F"
-
-type Desk { app: App, session: ui.Session }
-
-fn Desk.new(plan: Plan, size: (Int, Int) = (80, 24)) -> Desk {
-  Desk { app: App(plan), session: ui.Session.new(size) }
-}
-
-// Types the keys, and returns what's then on the screen.
-fn Desk.press(edit self, keys: Str) -> Text {
-  @session.send_keys(keys, uses_alt: false)
-  @session
-    .render((edit provider) => with ui.View = edit provider {
-      if show(edit @app) is :suggestion { @app.take_suggestion() }
-    })
-    .text()
-}
-
-fn busy_day() -> Plan {
-  var plan = campus([engine("######", Carried { is_on: true, hours: 30 }), diesel("..##.#")])
-  plan.generators[1].min_hours_off = 2
-  plan.forecast[1] = Forecast { demand_kw: 150, price: -0.05 }
-  plan.forecast[3] = Forecast { demand_kw: 2500, price: 0.5 }
-  plan
-}
 
 test "the chart shows the day, and the selected hour's numbers" {
   var desk = Desk(busy_day())
@@ -180,11 +151,6 @@ test "undoing a new generator takes the cursor off it" {
   var desk = Desk(campus([engine("")]))
   _ = desk.press("aB\t1\t2\t0\t0\t0\t0\ton\t1\ru ")
   expect desk.app.draft.plan == campus([engine("#")])
-}
-
-// Returns the screen with each run of spaces made into one.
-fn squeezed(screen: Str) -> Text {
-  screen.lines().map(line => line.words().map(word => Text(word)).join(" ")).join("\n")
 }
 
 test "the table of hours has each hour's figures, and the day's costs" {
@@ -510,10 +476,6 @@ test "s does nothing behind the help or a form" {
   expect desk.app.draft.revision == 0
 }
 
-fn thursday(generators: [Generator]) -> Plan {
-  Plan { ..campus(generators), date: time.Date { ..friday, day: 7 } }
-}
-
 test "y works on any screen, and one u brings back the whole plan" {
   var desk = Desk(campus([engine("#X"), diesel("R")]))
   desk.app.earlier_plan = thursday([diesel(""), engine("#####")])
@@ -547,19 +509,12 @@ test "y does nothing behind the help or a form" {
   expect desk.app.draft.revision == 0
 }
 
-// Reads back the hours that a text's warning of no demand names. Stretches can't touch.
+// Reads back the hours that a text's warning of no demand names.
 fn hours_said_to_lack_demand(text: Str) -> List<Int> {
-  var hours = List<Int>()
-  rest = text.replace("\n", " ").cut_text("The forecast for ").1 else return []
+  line = text.replace("\n", " ")
+  rest = line.cut_text("The forecast for ").1 else return []
   expect not rest.contains("The forecast for ")
-  for stretch in rest.cut_text(" has no demand.").0.split_text(", ") {
-    (some(from), some(to)) =
-      (stretch[..2].to_int(), stretch[6..8].to_int()) else panic("it's times")
-    expect from < to and hours.all(hour => hour < from - 1)
-    for hour in from..to { hours.push(hour) }
-  }
-
-  hours
+  hours_in(rest.cut_text(" has no demand.").0.split_text(", ").list())
 }
 
 test "the page and every screen name just the hours with no demand, whatever else is in doubt" (
