@@ -1,50 +1,25 @@
 // These tests run the real main on a simulated machine.
 import json
 import tasks
-import extra/tui
 import server/scenarios {
   HostProcess, becomes_true, read_file, power_loss, remove_file, run_command, set_disk_fault,
   start_command, wait, write_file,
 }
 import ./amounts { Hour }
+import ./end_to_end/machine {
+  change_day, friday_file, friday_page, launch, on_friday, on_saturday, on_saturday_with_forecast,
+  press, quit, read_page, saturday_file, saturday_page, saved_plan, saved_runs, screen, us_eastern,
+  wait_for_autosave, with_example, with_friday_planned,
+}
 import ./generator { Generator }
 import ./keys { ctrl_c, end }
 import ./plan { Plan }
 import ./reading { checks_on, lines_under, table_rows }
 import ./samples { campus, diesel, engine, example_forecast, example_plan }
 
-const on_friday = "plans --date 2027-01-08"
-const friday_file = "plans/2027-01-08.json"
-const friday_page = "plans/2027-01-08-instructions.txt"
-
-// Runs the story with a plan already saved for Friday.
-fn with_friday_planned(story: fn()) {
-  saved = json.encode(campus([engine("###"), diesel("")]))
-  scenarios.run(main, autostart: false, files: [(friday_file, saved.bytes)], story)
-}
-
-fn screen(app: HostProcess) -> Text {
-  var pane = tui.Pane.new(80, 24, 0)
-  _ = pane.push(app.terminal_output().bytes)
-  pane.frame(0).text()
-}
-
-// Types the keys, and waits for the screen to show the text.
-fn press(app: HostProcess, keys: Str, expected: Str) {
-  app.type_text(keys)
-  _ = becomes_true(5s, () => screen(app).contains(expected))
-  expect screen(app).contains(expected)
-}
-
-fn launch(arguments: Str, expected: Str) -> HostProcess {
-  app = start_command(arguments, has_terminal: true)
-  press(app, "", expected)
-  app
-}
-
-fn quit(app: HostProcess) {
-  app.type_text("q")
-  expect app.wait_for_exit(5s) == 0
+// Only this file can name main.
+pub fn run_scene(time_zone: Str = "UTC0", files: [(Str, [u8])] = [], story: fn()) {
+  scenarios.run(main, autostart: false, settings: ["TZ={time_zone}"], files: files, story)
 }
 
 test "a saved plan is shown with its cost" with scenarios {
@@ -52,8 +27,8 @@ test "a saved plan is shown with its cost" with scenarios {
 }
 
 test "with no date, it plans the day after today in the local time zone" with scenarios {
-  (setting, offset) = each(("TZ=AAA-13", 13h), ("TZ=BBB12", -12h))
-  scenarios.run(main, autostart: false, settings: [setting], () => {
+  (time_zone, offset) = each(("AAA-13", 13h), ("BBB12", -12h))
+  run_scene(time_zone, () => {
     quit(launch("plans", "{time.date(Clock.now() + offset + 24h)}"))
   })
 }
@@ -82,10 +57,6 @@ test "it says so if there's no terminal" with scenarios {
   })
 }
 
-fn saved_friday() -> Plan {
-  json.decode<Plan>(read_file(friday_file) else panic("there's no plan for Friday"))
-}
-
 test "a tenth of a second after a change, it survives a signal or a power cut" with scenarios {
   with_friday_planned(() => {
     app = launch(on_friday, "Engine")
@@ -106,7 +77,7 @@ test "a change that's typed just before q is saved" with scenarios {
   with_friday_planned(() => {
     app = launch(on_friday, "Engine")
     app.type_text("j q")
-    expect app.wait_for_exit(5s) == 0 and saved_friday() == campus([engine("###"), diesel("#")])
+    expect app.wait_for_exit(5s) == 0 and saved_plan() == campus([engine("###"), diesel("#")])
   })
 }
 
@@ -117,7 +88,7 @@ test "a failed save is shown, and tried again" with scenarios {
     press(app, "j ", "Not saved")
     set_disk_fault(:ok)
     expect becomes_true(5s, () => not screen(app).contains("Not saved"))
-    expect saved_friday() == campus([engine("###"), diesel("#")])
+    expect saved_plan() == campus([engine("###"), diesel("#")])
     quit(app)
   })
 }
@@ -128,7 +99,7 @@ test "a plan that can't be saved is printed at the end" with scenarios {
     set_disk_fault(:full)
     app.type_text("j q")
     expect app.wait_for_exit(5s) == 1 and app.terminal_output().contains(`"name": "Diesel"`)
-    expect saved_friday() == campus([engine("###"), diesel("")])
+    expect saved_plan() == campus([engine("###"), diesel("")])
   })
 }
 
@@ -144,8 +115,8 @@ test "whatever fails, the file has the old plan or the new, and success means th
       app.wait_for_exit(10m)
     })
 
-    is_new = saved_friday() == campus([engine("###"), diesel("#")])
-    expect is_new or (exit_code != 0 and saved_friday() == campus([engine("###"), diesel("")]))
+    is_new = saved_plan() == campus([engine("###"), diesel("#")])
+    expect is_new or (exit_code != 0 and saved_plan() == campus([engine("###"), diesel("")]))
   })
 }
 
@@ -203,9 +174,6 @@ test "an export that fails says so" with scenarios {
   })
 }
 
-const on_saturday = "plans --date 2027-01-09"
-const saturday_page = "plans/2027-01-09-instructions.txt"
-
 test "a run that begins late on one day has to be finished on the next" with scenarios {
   with_friday_planned(() => {
     friday = launch(on_friday, "Engine")
@@ -241,16 +209,12 @@ test "a change to yesterday's plan is noticed, and can be carried over" with sce
   })
 }
 
-// Saturday starts the engine at 00:00, after what was a rest of 21 hours when it was planned.
-fn plan_saturday() {
-  saturday = launch(on_saturday, "Engine")
-  press(saturday, " LLx", "Exported")
-  quit(saturday)
-}
+// These keys start the engine at 00:00 on Saturday, after a rest of 21 hours, and export that.
+const start_at_midnight = " LLx"
 
 test "the operators are told if yesterday's plan now leaves other hours" with scenarios {
   with_friday_planned(() => {
-    plan_saturday()
+    change_day(on_saturday, start_at_midnight, "Exported")
     write_file(friday_file, json.encode(campus([engine("#".repeat(23)), diesel("")])))
     saturday = launch(on_saturday, "The earlier plan leaves Engine off 1 h.")
     press(saturday, "x", "with 5 warnings.")
@@ -264,7 +228,7 @@ test "the operators are told if yesterday's plan now leaves other hours" with sc
 
 test "the operators are told if yesterday's plan can't be read" with scenarios {
   with_friday_planned(() => {
-    plan_saturday()
+    change_day(on_saturday, start_at_midnight, "Exported")
     write_file(friday_file, "?")
     saturday = launch(on_saturday, "The hours carried over weren't checked")
     press(saturday, "x", "with 5 warnings.")
@@ -291,7 +255,7 @@ test "a generator that yesterday leaves running can't drop out of sight" with sc
 test "a change that upsets the next day's plan is pointed out as it's made" with scenarios {
   warning = "The plan for Sat 2027-01-09 doesn't begin as this one ends."
   with_friday_planned(() => {
-    plan_saturday()
+    change_day(on_saturday, start_at_midnight, "Exported")
     friday = launch(on_friday, "Engine")
     expect not screen(friday).contains("The plan for")
     press(friday, "{end} ", warning)
@@ -302,7 +266,7 @@ test "a change that upsets the next day's plan is pointed out as it's made" with
 
 test "a damaged later plan is pointed out, and doesn't keep a day from opening" with scenarios {
   with_friday_planned(() => {
-    write_file("plans/2027-01-09.json", "?")
+    write_file(saturday_file, "?")
     quit(launch(on_friday, "The next plan wasn't checked: 2027-01-09.json isn't a valid plan"))
   })
 }
@@ -333,8 +297,8 @@ test "a new forecast replaces the old, and leaves the generators alone" with sce
   with_friday_planned(() => {
     write_file("new.csv", forecast_file(24))
     quit(launch("{on_friday} --forecast new.csv", "demand 900 kW"))
-    expect saved_friday().forecast[23].demand_kw == 923
-    expect saved_friday().generators == [engine("###"), diesel("")]
+    expect saved_plan().forecast[23].demand_kw == 923
+    expect saved_plan().generators == [engine("###"), diesel("")]
   })
 }
 
@@ -344,12 +308,12 @@ test "a forecast that's cut short or missing changes nothing" with scenarios {
     write_file("short.csv", forecast_file(23))
     ran = run_command("{on_friday} --forecast {name}", has_terminal: true)
     expect ran.exit_code == 1 and ran.stderr.contains("can't read the forecast")
-    expect ran.stderr.contains(reason) and saved_friday() == campus([engine("###"), diesel("")])
+    expect ran.stderr.contains(reason) and saved_plan() == campus([engine("###"), diesel("")])
   })
 }
 
 test "a day with no forecast, or with a clock change, says so" with scenarios {
-  scenarios.run(main, autostart: false, settings: ["TZ={us_eastern}"], () => {
+  run_scene(us_eastern, () => {
     quit(launch("plans --date 2027-03-14", "The clocks change on this day"))
     app = launch("plans --date 2027-03-15", "There's no demand yet.")
     expect not screen(app).contains("clocks")
@@ -362,10 +326,10 @@ test "a change that's still waiting to be saved survives a hangup" with scenario
     app = launch(on_friday, "Engine")
     app.type_text("j ")
     wait(10ms)
-    expect saved_friday() == campus([engine("###"), diesel("")])
+    expect saved_plan() == campus([engine("###"), diesel("")])
     app.signal(:hup)
     _ = app.wait_for_exit(10s)
-    expect saved_friday() == campus([engine("###"), diesel("#")])
+    expect saved_plan() == campus([engine("###"), diesel("#")])
   })
 }
 
@@ -383,8 +347,8 @@ test "whatever fails, success means that an undo was saved too" with scenarios {
   is_exported = each(false, true)
   with_friday_planned(() => {
     exit_code = simulate(() => change_and_undo(is_exported).wait_for_exit(10m))
-    is_undone = saved_friday() == campus([engine("###"), diesel("")])
-    expect is_undone or (exit_code != 0 and saved_friday() == campus([engine("###"), diesel("#")]))
+    is_undone = saved_plan() == campus([engine("###"), diesel("")])
+    expect is_undone or (exit_code != 0 and saved_plan() == campus([engine("###"), diesel("#")]))
   })
 }
 
@@ -395,7 +359,7 @@ test "an undo is saved after an export that failed once it had replaced the plan
     })
 
     expect read_file(friday_page) is none  // So the fault did hit the plan's save.
-    expect exit_code == 0 and saved_friday() == campus([engine("###"), diesel("")])
+    expect exit_code == 0 and saved_plan() == campus([engine("###"), diesel("")])
   })
 }
 
@@ -432,23 +396,16 @@ test "a change that's still waiting to be saved survives the loss of the termina
     app = launch(on_friday, "Engine")
     app.type_text("j ")
     wait(10ms)
-    expect saved_friday() == campus([engine("###"), diesel("")])
+    expect saved_plan() == campus([engine("###"), diesel("")])
     if each(false, true) { app.close_output() }
     app.close_input()
     expect app.wait_for_exit(10s) is not none
-    expect saved_friday() == campus([engine("###"), diesel("#")])
+    expect saved_plan() == campus([engine("###"), diesel("#")])
   })
 }
 
 // The keys that README.md gives, up to the export.
 const walk_through = "njj LLLL"
-
-fn with_example(time_zone: Str = "UTC0", story: fn()) {
-  files = [(friday_file, example_plan), ("forecast.csv", example_forecast)]
-  scenarios.run(main, autostart: false, settings: ["TZ={time_zone}"], files: files, story)
-}
-
-fn read_page(path: Str) -> Text { read_file(path) else panic("it wasn't exported") }
 
 test "the walk-through's page gives every load" with scenarios {
   with_example(() => {
@@ -505,7 +462,7 @@ test "an hour's loads come between its starts and its stops" with scenarios {
 
 test "a day with no start or stop says so, and still has its loads" with scenarios {
   with_example(() => {
-    app = launch("{on_saturday} --forecast forecast.csv", "CHP engine")
+    app = launch(on_saturday_with_forecast, "CHP engine")
     press(app, "x", "Exported")
     quit(app)
     expect read_page(saturday_page).cut_text("\nNo starts or stops.\n") is (above, some(below))
@@ -518,7 +475,6 @@ test "a day with no start or stop says so, and still has its loads" with scenari
   })
 }
 
-const us_eastern = "EST5EDT,M3.2.0,M11.1.0"
 const clocks_line = "The clocks change on this day, but it's planned as 24 hours. Check minimum times across the change."
 
 test "the page for a day when the clocks change says so, and stays up to date" with scenarios {
@@ -606,18 +562,6 @@ test "two long names that differ at the end can be told apart" with scenarios {
   })
 }
 
-// The hours that each generator runs in a saved plan, such as "3-5 7-11".
-fn saved_runs(path: Str = friday_file) -> List<Text> {
-  saved_plan(path).generators.map(generator => {
-    var edges = List<Int>()
-    for hour, is_on in generator.is_on[..] + [false] {
-      if is_on == (edges.size % 2 == 0) { edges.push(hour) }
-    }
-
-    edges.chunks(2).map(run => "{run[0]}-{run[1]}").join(" ")
-  })
-}
-
 test "s covers the example, and one u takes that back" with scenarios {
   with_example(() => {
     app = launch(on_friday, "CHP engine")
@@ -679,16 +623,16 @@ test "an outage that reaches midnight lasts into the next day, until it's cleare
     expect saved_runs()[2] == "15-23"
     quit(friday)
 
-    app = launch("plans --date 2027-01-09 --forecast forecast.csv", "X".repeat(48))
+    app = launch(on_saturday_with_forecast, "X".repeat(48))
     press(app, "s", "8,889.97 after. 3 hours still have problems.")
-    expect saved_runs("plans/2027-01-09.json")[1..] == ["", "6-23", "7-21"]
+    expect saved_runs(saturday_file)[1..] == ["", "6-23", "7-21"]
     for (hour, kw) in [(16, 150), (17, 540), (18, 450)] {
       press(app, "n", "{hour}:00  Losing the grid would leave {kw} kW unmet.")
     }
 
     press(app, "j{"h".repeat(9)}os", "7,485.12 after. No hours have problems.")
     expect screen(app).contains(" {"X".repeat(18)}ON") and screen(app).count("X") == 18
-    expect saved_runs("plans/2027-01-09.json")[1] == "9-23"
+    expect saved_runs(saturday_file)[1] == "9-23"
     quit(app)
   })
 }
@@ -705,10 +649,10 @@ test "s puts cover before surplus" with scenarios {
 
 test "s on a new day with no forecast writes no file" with scenarios {
   with_example(() => {
-    app = launch("plans --date 2027-01-09", "CHP engine")
+    app = launch(on_saturday, "CHP engine")
     press(app, "s", "No suggestion: there's no demand in any hour.")
     quit(app)
-    expect read_file("plans/2027-01-09.json") is none
+    expect read_file(saturday_file) is none
   })
 }
 
@@ -718,26 +662,15 @@ test "a change that's typed just before s doesn't wait for the search to be save
     app.type_text("jos")
     wait(30ms)  // That's long enough for a save, and too short for autosave's timer.
     power_loss()
-    expect saved_friday() == campus([engine("###"), diesel("X")])
+    expect saved_plan() == campus([engine("###"), diesel("X")])
   })
 }
 
-const saturday_file = "plans/2027-01-09.json"
 const repeated_friday = "Repeated the schedule of Fri 2027-01-08. Press u to undo."
-
-fn change_friday(keys: Str, expected: Str) {
-  app = launch(on_friday, "CHP engine")
-  press(app, keys, expected)
-  quit(app)
-}
-
-fn launch_saturday() -> HostProcess {
-  launch("{on_saturday} --forecast forecast.csv", "CHP engine")
-}
 
 test "y repeats the example on the next day, as one step" with scenarios {
   with_example(() => {
-    app = launch_saturday()
+    app = launch(on_saturday_with_forecast, "CHP engine")
     press(app, "y", "Cost 8,207.97 before, 7,149.07 after. 5 hours still have problems.")
     expect screen(app).contains(repeated_friday) and screen(app).contains("Gas turbine  off  1h")
     expect saved_runs(saturday_file) == ["0-24", "6-23", "", ""]
@@ -751,7 +684,7 @@ test "y repeats the example on the next day, as one step" with scenarios {
 
 test "y reaches back over days with no plan, and is saved" with scenarios {
   with_example(() => {
-    change_friday("s", "7,170.67 after.")
+    change_day(on_friday, "s", "7,170.67 after.")
     app = launch("plans --date 2027-01-11 --forecast forecast.csv", "CHP engine")
     press(app, "jjjlll L2y", "Cost 8,345.37 before, 7,170.67 after. No hours have problems.")
     expect screen(app).contains(repeated_friday)
@@ -767,8 +700,8 @@ test "y reaches back over days with no plan, and is saved" with scenarios {
 
 test "y matches generators by name, and neither adds nor removes one" with scenarios {
   with_example(() => {
-    change_friday("s", "7,170.67 after.")
-    app = launch_saturday()
+    change_day(on_friday, "s", "7,170.67 after.")
+    app = launch(on_saturday_with_forecast, "CHP engine")
     press(app, "deGAS TURBINE\rjeDiesel C\rlll Ly", "Cost 8,721.32 before, 10,290.87 after.")
     expect saved_runs(saturday_file) == ["6-23", "3-5", ""] and screen(app).contains("GAS TURBINE")
     quit(app)
@@ -777,8 +710,8 @@ test "y matches generators by name, and neither adds nor removes one" with scena
 
 test "y may break a minimum time, which blocks the export" with scenarios {
   with_example(() => {
-    change_friday("jl LLLL", "Cost 7,289.07")
-    app = launch_saturday()
+    change_day(on_friday, "jl LLLL", "Cost 7,289.07")
+    app = launch(on_saturday_with_forecast, "CHP engine")
     press(app, "y", "7,289.07 after. 6 hours still have problems.")
     expect saved_runs(saturday_file) == ["0-24", "1-23", "", ""]
     press(app, "x", "Not exported. At 01:00, Gas turbine starts after resting 2 h of the 3 h")
@@ -800,13 +733,13 @@ test "y says that there's no earlier plan" with scenarios {
 test "y says that the earlier plan can't be read, and doesn't use an older one" with scenarios {
   has_older_plan = each(false, true)
   with_example(() => {
-    quit(launch_saturday())
+    quit(launch(on_saturday_with_forecast, "CHP engine"))
     write_file(friday_file, "")
     if has_older_plan {
       write_file("plans/2027-01-07.json", example_plan.utf8_lossy().replace("01-08", "01-07"))
     }
 
-    app = launch_saturday()
+    app = launch(on_saturday_with_forecast, "CHP engine")
     press(app, "y", "Nothing changed. The earlier plan can't be read.")
     expect screen(app).contains("Cost 8,207.97")
     press(app, "u", "There's nothing to undo.")
@@ -817,7 +750,7 @@ test "y says that the earlier plan can't be read, and doesn't use an older one" 
 
 test "y uses the earlier plan as it was when the program started" with scenarios {
   with_example(() => {
-    app = launch_saturday()
+    app = launch(on_saturday_with_forecast, "CHP engine")
     write_file(friday_file, "")
     press(app, "y", "Cost 8,207.97 before, 7,149.07 after.")
     quit(app)
@@ -826,8 +759,8 @@ test "y uses the earlier plan as it was when the program started" with scenarios
 
 test "y doesn't run a generator whose outage was carried over, and says so" with scenarios {
   with_example(() => {
-    change_friday("j{end}o", "XX")
-    app = launch_saturday()
+    change_day(on_friday, "j{end}o", "XX")
+    app = launch(on_saturday_with_forecast, "CHP engine")
     press(app, "y", "17 hours weren't copied, because of this day's marks.")
     expect screen(app).contains("Nothing changed") and saved_runs(saturday_file)[1] == ""
     press(app, "j{"l".repeat(7)}oy", "1 hour wasn't copied, because of this day's marks.")
@@ -837,12 +770,6 @@ test "y doesn't run a generator whose outage was carried over, and says so" with
 }
 
 const upset_saturday = "The plan for Sat 2027-01-09 doesn't begin as this one ends."
-
-fn change_saturday(keys: Str, expected: Str) {
-  app = launch_saturday()
-  press(app, keys, expected)
-  quit(app)
-}
 
 // Whether Friday says that Saturday doesn't fit, which it has to do on the screen and as it ends.
 fn is_saturday_upset(keys: Str = "", expected: Str = "CHP engine") -> Bool {
@@ -854,19 +781,17 @@ fn is_saturday_upset(keys: Str = "", expected: Str = "CHP engine") -> Bool {
   is_shown
 }
 
-fn saturday_checks() -> List<Text> { checks_on(read_page(saturday_page)) }
-
 test "an outage that's entered after the next day was planned is pointed out on both days"
     with scenarios {
   warning = "The earlier plan leaves Gas turbine out of service, but this plan runs it."
   with_example(() => {
-    change_saturday("y", repeated_friday)
+    change_day(on_saturday_with_forecast, "y", repeated_friday)
     expect is_saturday_upset("j{end}o", "XX")
 
-    app = launch_saturday()
+    app = launch(on_saturday_with_forecast, "CHP engine")
     press(app, "sx", "with 1 warning.")
     expect screen(app).contains("Cost 7,170.67") and screen(app).lines().has(warning)
-    expect saturday_checks() == [warning] and not screen(app).contains("Press c")
+    expect checks_on(read_page(saturday_page)) == [warning] and not screen(app).contains("Press c")
     saved = read_file(saturday_file) else panic("it wasn't saved")
     expect not saved.contains("out_of_service") and not saved.contains("must_run")
 
@@ -880,15 +805,15 @@ test "an outage that's entered after the next day was planned is pointed out on 
 
 test "that outage brings no warning until the next day runs the generator" with scenarios {
   with_example(() => {
-    change_saturday("s", "7,170.67 after.")
+    change_day(on_saturday_with_forecast, "s", "7,170.67 after.")
     expect not is_saturday_upset("jjj{end}o", "XX")
 
-    app = launch_saturday()
+    app = launch(on_saturday_with_forecast, "CHP engine")
     press(app, "x", "with 0 warnings.")
     expect not screen(app).contains("earlier plan")
     press(app, "jjjlll Lx", "with 1 warning.")
     expect screen(app).contains("Cost 7,308.07")
-    expect saturday_checks()
+    expect checks_on(read_page(saturday_page))
       == ["The earlier plan leaves Diesel B out of service, but this plan runs it."]
     quit(app)
   })
@@ -906,12 +831,12 @@ test "a forecast that's only partly typed is pointed out, on the screen and the 
   with_example(() => {
     app = launch(on_saturday, "There's no demand yet.")
     press(app, "x", "with 25 warnings.")
-    expect saturday_checks() == ["The forecast for 00:00-24:00 has no demand."]
+    expect checks_on(read_page(saturday_page)) == ["The forecast for 00:00-24:00 has no demand."]
     expect screen(app).count("no demand") == 1
 
     press(app, "{forecast_keys(0, 20)}sx", "with 1 warning.")
     expect screen(app).contains("Cost 6,226.17") and screen(app).lines().has(warning)
-    expect saturday_checks() == [warning]
+    expect checks_on(read_page(saturday_page)) == [warning]
 
     press(app, "{forecast_keys(20, 24)}sx", "with 0 warnings.")
     expect screen(app).contains("Cost 7,170.67") and not screen(app).contains("no demand")
@@ -925,13 +850,13 @@ test "a running generator that's since been removed from the day before is point
   (keys, name) = each(("d", "CHP engine"), ("jjjd", "Diesel B"))
   is_running = name == "CHP engine"
   with_example(() => {
-    change_saturday("s", "7,170.67 after.")
+    change_day(on_saturday_with_forecast, "s", "7,170.67 after.")
     expect is_saturday_upset(keys, "Removed {name}.") == is_running
 
-    app = launch_saturday()
+    app = launch(on_saturday_with_forecast, "CHP engine")
     press(app, "cx", if is_running { "with 1 warning." } else { "with 0 warnings." })
     expect screen(app).lines().has(warning) == is_running and not screen(app).contains("Press c")
-    expect saturday_checks() == if is_running { [warning] } else { [] }
+    expect checks_on(read_page(saturday_page)) == if is_running { [warning] } else { [] }
     quit(app)
   })
 }
@@ -952,30 +877,26 @@ test "a day before the first plan only upsets that plan once it's saved" with sc
   })
 }
 
-fn saved_plan(path: Str) -> Plan {
-  wait(100ms)
-  json.decode<Plan>(read_file(path) else panic("it wasn't saved"))
-}
-
 test "a forecast that replaces corrections says so, and one u brings them back" with scenarios {
   with_example(() => {
-    first = launch_saturday()
+    first = launch(on_saturday_with_forecast, "CHP engine")
     expect not screen(first).contains("changed")
     press(first, "f2400\rlf\t\t0.09\r", "0.0900")
     quit(first)
     corrected = saved_plan(saturday_file)
     expect corrected.forecast[0].demand_kw == 2400
 
-    second = launch_saturday()
+    second = launch(on_saturday_with_forecast, "CHP engine")
     expect screen(second)
       .contains("2 hours changed with the new forecast. Press u to bring them back.")
     expect screen(second).contains("Cost 8,207.97")
     press(second, "u", "Undone.")
+    wait_for_autosave()
     expect saved_plan(saturday_file) == corrected
     press(second, "U", "Cost 8,207.97")
     quit(second)
 
-    third = launch_saturday()
+    third = launch(on_saturday_with_forecast, "CHP engine")
     expect not screen(third).contains("changed")
     quit(third)
   })
@@ -1029,6 +950,7 @@ test "whatever a forecast replaces is counted and can be undone, on however crow
       count => ["{count} hours changed with the new forecast. Press u to bring them back."]
     }
 
+    wait_for_autosave()
     expect saved_plan("plans/{date}.json").forecast == read_forecast(forecast_file(24))
     app.type_text("u")
     quit(app)
@@ -1043,13 +965,13 @@ test "a change that another copy saved, in a copy of the folder, isn't saved ove
     first = launch(on_friday, "CHP engine")
     io.rename("plans", "plans.old")
     write_file(friday_file, example_plan)
-    change_friday("g2000\r", "Cost")
+    change_day(on_friday, "g2000\r", "Cost")
 
     press(first, " ", "Not saved: {file_changed}")
     first.type_text("q")
     expect first.wait_for_exit(5s) == 1 and first.stderr().contains(file_changed)
     expect first.terminal_output().contains(`"grid_limit_kw": 2500`)
-    expect saved_friday().grid_limit_kw == 2000
+    expect saved_plan().grid_limit_kw == 2000
   })
 }
 
@@ -1060,7 +982,7 @@ test "x doesn't save over a file that was edited by hand, and writes no page" wi
     write_file(friday_file, edited)
     press(app, "x", "Not exported: {file_changed}")
     quit(app)
-    expect read_file(friday_page) is none and saved_friday().grid_limit_kw == 2000
+    expect read_file(friday_page) is none and saved_plan().grid_limit_kw == 2000
   })
 }
 
@@ -1084,7 +1006,7 @@ test "the file is saved exactly when it's missing, or as this copy last read or 
   steps: Steps,
 ) with scenarios {
   with_friday_planned(() => {
-    var plan = saved_friday()
+    var plan = saved_plan()
     first = json.encode(plan)
     var file: Text? = first
     if is_new {
@@ -1145,7 +1067,7 @@ test "of two copies that save one file at the same time, one is told that it has
     with scenarios {
   with_friday_planned(() => {
     first = launch(on_friday, "Engine")
-    saved = json.encode(saved_friday())
+    saved = json.encode(saved_plan())
     io.rename("plans", "plans.old")  // The lock goes with it.
     write_file(friday_file, saved)
     copies = [first, launch(on_friday, "Engine")]
@@ -1154,7 +1076,7 @@ test "of two copies that save one file at the same time, one is told that it has
       copies[i].wait_for_exit(10m)
     }))
 
-    winner = saved_friday().grid_limit_kw
+    winner = saved_plan().grid_limit_kw
     expect exit_codes[winner] == 0 and exit_codes[1 - winner] == 1
     expect copies[1 - winner].stderr().contains(file_changed)
   })
@@ -1176,14 +1098,14 @@ test "whatever fails, its own saves are never taken for someone else's" with sce
     if app.wait_for_exit(10s) is none {
       app.type_text("g3\r")
       quit(app)
-      expect saved_friday().grid_limit_kw == 3
+      expect saved_plan().grid_limit_kw == 3
     }
 
     expect not app.terminal_output().contains("changed")
   })
 }
 
-test "nor is one that a signal interrupts" with scenarios {
+test "a save that a signal interrupts isn't taken for someone else's" with scenarios {
   delay = 20ms * each(0..25)
   with_friday_planned(() => {
     app = launch(on_friday, "Engine")
@@ -1192,6 +1114,6 @@ test "nor is one that a signal interrupts" with scenarios {
     wait(50ms + delay)
     app.signal(:term)
     _ = app.wait_for_exit(10s)
-    expect app.stderr() == "" and saved_friday() == campus([engine("###"), diesel("#")])
+    expect app.stderr() == "" and saved_plan() == campus([engine("###"), diesel("#")])
   })
 }
