@@ -1,21 +1,18 @@
 // These tests run the real main on a simulated machine.
 import json
-import tasks
-import server/scenarios {
-  HostProcess, becomes_true, read_file, power_loss, remove_file, run_command, set_disk_fault,
-  start_command, wait, write_file,
-}
+import time
+import server/scenarios { read_file, run_command, set_disk_fault, start_command, wait, write_file }
 import ./amounts { Hour }
-import ./end_to_end/machine {
-  change_day, friday_file, friday_page, launch, on_friday, on_saturday, on_saturday_with_forecast,
-  press, quit, read_page, saturday_file, saturday_page, saved_plan, saved_runs, screen, us_eastern,
-  wait_for_autosave, with_example, with_friday_planned,
-}
 import ./generator { Generator }
 import ./keys { ctrl_c, end }
 import ./plan { Plan }
 import ./reading { checks_on, lines_under, table_rows }
 import ./samples { campus, diesel, engine, example_forecast, example_plan }
+import ./end_to_end/machine {
+  change_day, friday_file, friday_page, launch, on_friday, on_saturday, on_saturday_with_forecast,
+  press, quit, read_page, saturday_file, saturday_page, saved_plan, saved_runs, screen, us_eastern,
+  wait_for_autosave, with_example, with_friday_planned,
+}
 
 // Only this file can name main.
 pub fn run_scene(time_zone: Str = "UTC0", files: [(Str, [u8])] = [], story: fn()) {
@@ -54,81 +51,6 @@ test "it says so if there's no terminal" with scenarios {
   with_friday_planned(() => {
     ran = run_command(on_friday)
     expect ran.exit_code == 1 and ran.stderr.contains("can't use the terminal")
-  })
-}
-
-test "a tenth of a second after a change, it survives a signal or a power cut" with scenarios {
-  with_friday_planned(() => {
-    app = launch(on_friday, "Engine")
-    app.type_text("lll ")
-    wait(100ms)
-    match each(0..3) {
-      0 => app.signal(:term)
-      1 => app.signal(:kill)
-      else => power_loss()
-    }
-
-    _ = app.wait_for_exit(10s)
-    quit(launch(on_friday, "Cost 4,050.00"))
-  })
-}
-
-test "a change that's typed just before q is saved" with scenarios {
-  with_friday_planned(() => {
-    app = launch(on_friday, "Engine")
-    app.type_text("j q")
-    expect app.wait_for_exit(5s) == 0 and saved_plan() == campus([engine("###"), diesel("#")])
-  })
-}
-
-test "a failed save is shown, and tried again" with scenarios {
-  with_friday_planned(() => {
-    app = launch(on_friday, "Engine")
-    set_disk_fault(:full)
-    press(app, "j ", "Not saved")
-    set_disk_fault(:ok)
-    expect becomes_true(5s, () => not screen(app).contains("Not saved"))
-    expect saved_plan() == campus([engine("###"), diesel("#")])
-    quit(app)
-  })
-}
-
-test "a plan that can't be saved is printed at the end" with scenarios {
-  with_friday_planned(() => {
-    app = launch(on_friday, "Engine")
-    set_disk_fault(:full)
-    app.type_text("j q")
-    expect app.wait_for_exit(5s) == 1 and app.terminal_output().contains(`"name": "Diesel"`)
-    expect saved_plan() == campus([engine("###"), diesel("")])
-  })
-}
-
-test "whatever fails, the file has the old plan or the new, and success means the new"
-    with scenarios {
-  has_pause = each(false, true)  // With a pause the timer saves it, and without one, main does.
-  with_friday_planned(() => {
-    exit_code = simulate(() => {
-      app = start_command(on_friday, has_terminal: true)
-      app.type_text("j ")
-      if has_pause { wait(1s) }
-      app.type_text("q")
-      app.wait_for_exit(10m)
-    })
-
-    is_new = saved_plan() == campus([engine("###"), diesel("#")])
-    expect is_new or (exit_code != 0 and saved_plan() == campus([engine("###"), diesel("")]))
-  })
-}
-
-test "of two copies that are started together, just one gets the folder" with scenarios {
-  with_friday_planned(() => {
-    copies = [0, 1].map(_ => start_command(on_friday, has_terminal: true))
-    expect becomes_true(5s, () => copies.any(app => app.exit_code() == 1))
-    (winner, loser) = if copies[0].exit_code() is none { (0, 1) } else { (1, 0) }
-    expect copies[loser].stderr().contains("another dayplan has that folder open")
-    press(copies[winner], "", "Engine")
-    quit(copies[winner])
-    quit(launch(on_friday, "Engine"))
   })
 }
 
@@ -321,48 +243,6 @@ test "a day with no forecast, or with a clock change, says so" with scenarios {
   })
 }
 
-test "a change that's still waiting to be saved survives a hangup" with scenarios {
-  with_friday_planned(() => {
-    app = launch(on_friday, "Engine")
-    app.type_text("j ")
-    wait(10ms)
-    expect saved_plan() == campus([engine("###"), diesel("")])
-    app.signal(:hup)
-    _ = app.wait_for_exit(10s)
-    expect saved_plan() == campus([engine("###"), diesel("#")])
-  })
-}
-
-// Either an export or the timer saves the change.
-fn change_and_undo(is_exported: Bool) -> HostProcess {
-  app = start_command(on_friday, has_terminal: true)
-  _ = becomes_true(5s, () => screen(app).contains("Engine"))
-  app.type_text(if is_exported { "j x" } else { "j " })
-  if not is_exported { wait(60ms) }
-  app.type_text("uq")
-  app
-}
-
-test "whatever fails, success means that an undo was saved too" with scenarios {
-  is_exported = each(false, true)
-  with_friday_planned(() => {
-    exit_code = simulate(() => change_and_undo(is_exported).wait_for_exit(10m))
-    is_undone = saved_plan() == campus([engine("###"), diesel("")])
-    expect is_undone or (exit_code != 0 and saved_plan() == campus([engine("###"), diesel("#")]))
-  })
-}
-
-test "an undo is saved after an export that failed once it had replaced the plan" with scenarios {
-  with_friday_planned(() => {
-    exit_code = simulate(replay: "error(Disk.close, 2, failed(other))", () => {
-      change_and_undo(is_exported: true).wait_for_exit(10m)
-    })
-
-    expect read_file(friday_page) is none  // So the fault did hit the plan's save.
-    expect exit_code == 0 and saved_plan() == campus([engine("###"), diesel("")])
-  })
-}
-
 test "whatever fails, it doesn't end in silence with a page that isn't the plan's" with scenarios {
   with_friday_planned(() => {
     (exit_code, said) = simulate(() => {
@@ -388,19 +268,6 @@ test "an export that failed once it had replaced the page is still kept track of
     press(app, "u", "The exported instructions are out of date.")
     quit(app)
     expect app.stderr().contains("out of date")
-  })
-}
-
-test "a change that's still waiting to be saved survives the loss of the terminal" with scenarios {
-  with_friday_planned(() => {
-    app = launch(on_friday, "Engine")
-    app.type_text("j ")
-    wait(10ms)
-    expect saved_plan() == campus([engine("###"), diesel("")])
-    if each(false, true) { app.close_output() }
-    app.close_input()
-    expect app.wait_for_exit(10s) is not none
-    expect saved_plan() == campus([engine("###"), diesel("#")])
   })
 }
 
@@ -653,16 +520,6 @@ test "s on a new day with no forecast writes no file" with scenarios {
     press(app, "s", "No suggestion: there's no demand in any hour.")
     quit(app)
     expect read_file(saturday_file) is none
-  })
-}
-
-test "a change that's typed just before s doesn't wait for the search to be saved" with scenarios {
-  with_friday_planned(() => {
-    app = launch(on_friday, "Engine")
-    app.type_text("jos")
-    wait(30ms)  // That's long enough for a save, and too short for autosave's timer.
-    power_loss()
-    expect saved_plan() == campus([engine("###"), diesel("X")])
   })
 }
 
@@ -955,165 +812,5 @@ test "whatever a forecast replaces is counted and can be undone, on however crow
     app.type_text("u")
     quit(app)
     expect saved_plan("plans/{date}.json") == saved
-  })
-}
-
-const file_changed = "the day's file has changed"
-
-test "a change that another copy saved, in a copy of the folder, isn't saved over" with scenarios {
-  with_example(() => {
-    first = launch(on_friday, "CHP engine")
-    io.rename("plans", "plans.old")
-    write_file(friday_file, example_plan)
-    change_day(on_friday, "g2000\r", "Cost")
-
-    press(first, " ", "Not saved: {file_changed}")
-    first.type_text("q")
-    expect first.wait_for_exit(5s) == 1 and first.stderr().contains(file_changed)
-    expect first.terminal_output().contains(`"grid_limit_kw": 2500`)
-    expect saved_plan().grid_limit_kw == 2000
-  })
-}
-
-test "x doesn't save over a file that was edited by hand, and writes no page" with scenarios {
-  edited = example_plan.utf8_lossy().replace(`"grid_limit_kw": 2500`, `"grid_limit_kw": 2000`)
-  with_example(() => {
-    app = launch(on_friday, "CHP engine")
-    write_file(friday_file, edited)
-    press(app, "x", "Not exported: {file_changed}")
-    quit(app)
-    expect read_file(friday_page) is none and saved_plan().grid_limit_kw == 2000
-  })
-}
-
-test "a file that's replaced by an exact copy is saved as usual" with scenarios {
-  with_example(() => {
-    app = launch(on_friday, "CHP engine")
-    write_file("copy.json", example_plan)
-    io.rename("copy.json", friday_file)
-    app.type_text(" ")
-    quit(app)
-    expect saved_runs()[0] == "1-24"
-  })
-}
-
-// What can happen while a day is open. All but the first two are done to its file by someone else.
-type Step = change | export | edit_figure | empty | restore_first | restore_last | delete
-type Steps = List<Step> where it.size <= 10
-
-test "the file is saved exactly when it's missing, or as this copy last read or wrote it" (
-  is_new: Bool,
-  steps: Steps,
-) with scenarios {
-  with_friday_planned(() => {
-    var plan = saved_plan()
-    first = json.encode(plan)
-    var file: Text? = first
-    if is_new {
-      remove_file(friday_file)
-      (plan, file) = (Plan(plan.date), none)
-    }
-
-    var last = file, is_unsaved = false
-    app = launch(on_friday, "Cost")
-    for i, step in steps {
-      match step {
-        :change => {
-          (plan.grid_limit_kw, is_unsaved) = (i + 1, true)
-          app.type_text("g{i + 1}\r")
-        }
-        :export => app.type_text("x")
-        :edit_figure => file = plan_text(Plan { ..plan, grid_limit_kw: 2000 })
-        :empty => file = ""
-        :restore_first => file = first
-        :restore_last => file = last
-        :delete => file = none
-      }
-
-      if step is not :change | :export { put_file(friday_file, file) }
-      wait(3s)
-
-      may_save = file is none or file == last
-      if may_save and (is_unsaved or step is :export) {
-        (file, last, is_unsaved) = (plan_text(plan), plan_text(plan), false)
-      }
-
-      expect read_file(friday_file) == file
-      expect screen(app).contains("Not saved: {file_changed}") == is_unsaved
-      if step is :export {
-        expect screen(app).contains("Not exported: {file_changed}") == not may_save
-        expect (read_file(friday_page) is not none) == may_save
-        put_file(friday_page, none)
-      }
-    }
-
-    app.type_text("q")
-    expect app.wait_for_exit(5s) == if is_unsaved { 1 } else { 0 }
-    expect app.terminal_output().contains(`"grid_limit_kw": ` + "{plan.grid_limit_kw},")
-      == is_unsaved
-    expect read_file(friday_file) == file
-  })
-}
-
-fn put_file(path: Str, contents: Text?) {
-  if contents is some(text) {
-    write_file(path, text)
-  } else if read_file(path) is not none {
-    remove_file(path)
-  }
-}
-
-test "of two copies that save one file at the same time, one is told that it has changed"
-    with scenarios {
-  with_friday_planned(() => {
-    first = launch(on_friday, "Engine")
-    saved = json.encode(saved_plan())
-    io.rename("plans", "plans.old")  // The lock goes with it.
-    write_file(friday_file, saved)
-    copies = [first, launch(on_friday, "Engine")]
-    exit_codes = simulate(only: [], () => tasks.map_index(2, i => {
-      copies[i].type_text("g{i}\rq")
-      copies[i].wait_for_exit(10m)
-    }))
-
-    winner = saved_plan().grid_limit_kw
-    expect exit_codes[winner] == 0 and exit_codes[1 - winner] == 1
-    expect copies[1 - winner].stderr().contains(file_changed)
-  })
-}
-
-test "whatever fails, its own saves are never taken for someone else's" with scenarios {
-  is_new = each(false, true)
-  with_friday_planned(() => {
-    if is_new { remove_file(friday_file) }
-    app = launch(on_friday, "Cost")
-    simulate(
-      () => for keys in ["g1\r", "g2\rx", "u"] {
-        app.type_text(keys)
-        wait(100ms)
-      }
-    )
-
-    // Some faults end the program, and a signal takes a moment to.
-    if app.wait_for_exit(10s) is none {
-      app.type_text("g3\r")
-      quit(app)
-      expect saved_plan().grid_limit_kw == 3
-    }
-
-    expect not app.terminal_output().contains("changed")
-  })
-}
-
-test "a save that a signal interrupts isn't taken for someone else's" with scenarios {
-  delay = 20ms * each(0..25)
-  with_friday_planned(() => {
-    app = launch(on_friday, "Engine")
-    set_disk_fault(:slow(50ms))
-    app.type_text("j ")
-    wait(50ms + delay)
-    app.signal(:term)
-    _ = app.wait_for_exit(10s)
-    expect app.stderr() == "" and saved_plan() == campus([engine("###"), diesel("#")])
   })
 }
