@@ -1,5 +1,5 @@
 // Works out where one hour of a plan gets its power, and whether it could lose a source.
-import ./amounts { Hour, Kw }
+import ./amounts { Hour }
 import ./cover { Cover, check_cover }
 import ./dispatch { Offer, share_load }
 import ./generator { Generator }
