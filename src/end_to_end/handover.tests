@@ -1,7 +1,6 @@
 // A day begins as the one before it ends, and both days say so if they stop agreeing.
 import json
 import server/scenarios { read_file, run_command, wait, write_file }
-import ../generator { Carried }
 import ../keys { end }
 import ../reading { checks_on }
 import ../samples { campus, diesel, engine }
