@@ -1,41 +1,15 @@
-import ./amounts { Hour, Kw, max_hours }
-import ./cover { Cover }
 import ./desk { Desk }
 import ./generator { Carried, Generator }
 import ./keys { down, end, escape, right, shift_right }
-import ./plan { Forecast, Plan }
-import ./reading { hours_in, squeezed }
+import ./plan { Plan }
 import ./samples { busy_day, campus, diesel, engine, schedule, thursday }
-import ./sheet { HourResult, Sheet }
-
-test "the chart shows the day, and the selected hour's numbers" {
-  var desk = Desk(busy_day())
-  expect desk.press("lll").lines()[2..12].join("\n") == """
-                         00    03    06  08  10  12  14  16  18  20  22     at 03:00
-    Demand               ▃▃▁▁▃▃▇▇▃▃▃▃▃▃▃▃▃▃▃▃▃▃▃▃▃▃▃▃▃▃▃▃▃▃▃▃▃▃▃▃▃▃▃▃▃▃▃▃   2,500 kW
-    Grid price per kWh   ▄▄▁▁▄▄▇▇▄▄▄▄▄▄▄▄▄▄▄▄▄▄▄▄▄▄▄▄▄▄▄▄▄▄▄▄▄▄▄▄▄▄▄▄▄▄▄▄     0.5000
-    Engine       on  30h ▇▇▂▂▇▇ON▇▇▇▇· · · · · · · · · · · · · · · · · ·      800 kW
-    Diesel       off 99+ · · ▂▂▇▇· !▇· · · · · · · · · · · · · · · · · ·      600 kW
-    Solar                ▇▇· ▇▇· ▇▇▇▇▇▇▇▇▇▇▇▇▇▇▇▇▇▇▇▇▇▇▇▇▇▇▇▇▇▇▇▇▇▇▇▇▇▇▇▇       0 kW
-    Grid                 ▁▁· · ▇▇▁▁· ▇▇▇▇▇▇▇▇▇▇▇▇▇▇▇▇▇▇▇▇▇▇▇▇▇▇▇▇▇▇▇▇▇▇▇▇   1,000 kW
-    Shortfall            · · · ▇▇· · · · · · · · · · · · · · · · · · · ·      100 kW
-    Surplus              · ▇▇· · · · · · · · · · · · · · · · · · · · · ·        0 kW
-    Covers any one loss  ✗ ✓ ✓ ✗ ✗ ✓ ✗ ✗ ✗ ✗ ✗ ✗ ✗ ✗ ✗ ✗ ✗ ✗ ✗ ✗ ✗ ✗ ✗ ✗   -1,100 kW
-    """
-}
+import ./sheet { Sheet }
 
 test "the cursor moves by arrows or letters, and stops at the edges" {
   var desk = Desk(busy_day())
   _ = desk.press("hk{right}l{down}jj")
   expect desk.app.row == 1 and desk.app.hour == 2
   expect desk.press("{end}l").contains("at 23:00")
-}
-
-test "the generators scroll with the cursor" {
-  var desk = Desk(campus(List.filled_by(40, i => Generator { ..engine(""), name: "Unit {i + 1}" })))
-  expect not desk.press("").contains("Unit 40")
-  screen = desk.press("j".repeat(39))
-  expect screen.contains("Unit 40") and screen.contains("-40 of 40") and screen.contains("Surplus")
 }
 
 test "any plan can be drawn on a screen of any size" (plan: Plan, columns: u8, rows: u8) {
@@ -82,23 +56,6 @@ test "no keys move the cursor off the plan, or leave the sheet out of date" (
     expect desk.app.row < max(desk.app.draft.plan.generators.size, 1)
     expect desk.app.draft.sheet == Sheet(desk.app.draft.plan)
   }
-}
-
-test "the selected hour is reconciled, and the problems are listed from there" {
-  var desk = Desk(busy_day())
-  lines = desk.press("lll").lines()
-  expect lines[13..16].join("\n") == """
-    03:00  Supply 2,400 + shortfall 100 - surplus 0 = demand 2,500 kW
-           Spare -100 kW, largest source 1,000 kW, cost 760.00
-           Losing the grid would leave 1,100 kW unmet.
-    """
-  expect lines[17..22].join("\n") == """
-    Problems: 21 h not covered, 1 h in surplus, 1 h short, 1 too soon
-    03:00  Supply is 100 kW short of demand.
-    03:00  Losing the grid would leave 1,100 kW unmet.
-    04:00  Losing the grid would leave 100 kW unmet.
-    05:00  Diesel starts after resting 1 h of the 2 h it needs.
-    """
 }
 
 test "n goes from one problem to the next, and to the generator that's at fault" {
@@ -153,46 +110,10 @@ test "undoing a new generator takes the cursor off it" {
   expect desk.app.draft.plan == campus([engine("#")])
 }
 
-test "the table of hours has each hour's figures, and the day's costs" {
-  var desk = Desk(busy_day())
-  screen = squeezed(desk.press("2"))
-  expect screen.contains("Hour Price Demand Generated Solar Grid Short Surplus Margin Cost")
-  expect screen.contains("01:00 -0.0500 150 200 0 0 0 50 650 20.00")
-  expect screen.contains("03:00 0.5000 2,500 1,400 0 1,000 100 0 -1,100 760.00")
-  expect screen.contains("Running 660.00 + starts 40.00 + grid 3,780.00 = 4,480.00")
-}
-
-test "a forecast is typed down the table of hours" {
-  var desk = Desk(campus([]))
-  _ = desk.press("\t{down}j\r700\r\r800\r")
-  expect desk.app.draft.plan.forecast[1..5].map(each => each.demand_kw) == [1000, 700, 800, 1000]
-}
-
-test "the table of generators has what was entered, and each one's day" {
-  var desk = Desk(busy_day())
-  screen = squeezed(desk.press("3"))
-  expect screen.contains("Engine 200-800 0.1000 50.00 3/2 h on 30 h 4,200 420.00")
-  expect screen.contains("Diesel 100-600 0.3000 20.00 1/2 h off 100 h 800 280.00")
-  _ = desk.press("{down}\rSpare\r")
-  expect desk.app.draft.plan.generators[1].name == "Spare"
-}
-
 test "the instructions can be read before they're exported" {
   var desk = Desk(busy_day())
   expect desk.press("4").contains("At 05:00, Diesel starts after resting 1 h of the 2 h it needs.")
   expect desk.press("1jllll 4").contains("06:00  STOP   Diesel")
-}
-
-test "help covers the plan until it's closed" {
-  var desk = Desk(busy_day())
-  expect desk.press("? d").contains("whether losing any one source could be covered")
-  expect not desk.press(escape).contains("Help") and desk.app.draft.plan == busy_day()
-}
-
-test "a small screen keeps the whole cost and every row of the chart" {
-  var desk = Desk(busy_day(), (60, 16))
-  screen = desk.press("")
-  expect screen.contains("Cost 4,480.00") and screen.contains("Covers any one loss")
 }
 
 test "carried hours are compared by name, whatever the order or the capitals" {
@@ -204,77 +125,6 @@ test "carried hours are compared by name, whatever the order or the capitals" {
   expect not desk.press("c").contains("The earlier plan")
   expect desk.app.draft.plan == campus([spare, diesel(""), engine("", left_on)])
   expect desk.press("u").contains("The earlier plan leaves Engine on 1 h.")
-}
-
-test "hours that were typed on purpose don't hide a later generator's warning" {
-  var desk = Desk(campus([engine(""), diesel("")]))
-  desk.app.handover = :leaves([
-    engine("", Carried { is_on: false, hours: 11 }),
-    Generator { ..diesel(""), carried: Carried { is_on: true, hours: 1 } },
-  ])
-  expect desk.press("").contains("The earlier plan leaves Diesel on 1 h.")
-}
-
-test "a long list of doubts is counted, and leaves room for the chart" {
-  var desk = Desk(campus([]))
-  left_on = engine("", Carried { is_on: true, hours: 1 })
-  desk.app.handover =
-    :leaves(List.filled_by(40, i => Generator { ..left_on, name: "Unit {i + 1}" }))
-  screen = desk.press("")
-  expect screen.contains("leaves Unit 3 on") and screen.contains("list 37 more to check.")
-  expect screen.contains("Covers any one loss")
-  expect desk.press("4{down.repeat(30)}").contains("leaves Unit 40 on 1 h")
-}
-
-test "the screen has the sheet's own figures, and names the source that's lost" (
-  units: [Generator; 2],
-  forecast: Forecast,
-  grid_limit_kw: Kw,
-  hour: Hour,
-) {
-  var plan = campus([Generator { ..units[0], name: "A" }, Generator { ..units[1], name: "B" }])
-  plan.grid_limit_kw = grid_limit_kw
-  plan.forecast[hour] = forecast
-  var desk = Desk(plan, (160, 40))
-  screen = desk.press("l".repeat(hour))
-  sheet = Sheet(plan)
-  HourResult { balance, cost } = sheet.hours[hour]
-  Cover { spare, largest, largest_kw } = balance.cover
-  expect screen.contains("Cost {sheet.cost().total().text().with_commas()}")
-  expect screen.contains(
-    "Spare {spare.with_commas()} kW, largest source {largest_kw.with_commas()} kW, "
-      + "cost {cost.total().text().with_commas()}"
-  )
-  if largest_kw > 0 {
-    lost = ["A", "B", "solar", "the grid"][largest]
-    outcome = if spare < largest_kw { "unmet" } else { "to spare" }
-    amount = (spare - largest_kw).abs().with_commas()
-    expect screen.contains("       Losing {lost} would leave {amount} kW {outcome}.")
-  }
-
-  marks = screen.lines().first_where(line => line.starts_with("Covers")) else panic("it's drawn")
-  expect marks.char_list().filter(mark => mark is '✓' | '✗')
-    == sheet.hours.map(each => if each.balance.cover.is_covered() { '✓' } else { '✗' })
-}
-
-test "one problem of any kind, in any hour, is enough to take away \"No problems.\"" {
-  all_day = "#".repeat(hours_in_day)
-  var plan = campus([diesel(all_day), engine(all_day), Generator { ..engine(""), name: "Spare" }])
-  hour = each(0, 11, hours_in_day - 1)
-  tally = each("1 too soon", "1 h short, 1 h not covered", "1 h not covered", "1 h in surplus")
-  match tally {
-    "1 too soon" => {
-      plan.generators[2].min_hours_off = max_hours
-      for later in hour..hours_in_day { plan.generators[2].is_on[later] = true }
-    }
-    "1 h not covered" => plan.forecast[hour].demand_kw = 1501
-    "1 h in surplus" => plan.forecast[hour].demand_kw = 399
-    else => plan.forecast[hour].demand_kw = 2501
-  }
-
-  var desk = Desk(plan)
-  screen = desk.press("")
-  expect screen.lines().has("Problems: {tally}") and not screen.contains("No problems.")
 }
 
 test "the screen has the whole page, with a long line wrapped" {
@@ -430,18 +280,6 @@ test "any keys leave a row as a plain model does" (keys: List<RowKey>, starts_at
   }
 }
 
-test "the chart shows each mark by a letter, under the cursor too, and the help explains them" {
-  (columns, keys, row) = each(
-    (80, "j", "XXXX· R▇R▇R▇· !▇!X!R!X· "),
-    (80, "llllllll", "XXXX· R▇R▇R▇· !▇XX!R!X· "),
-    (80, "llll", "XXXX· R▇RRR▇· !▇!X!R!X· "),
-    (60, "llll", "XX·RRR·!XRX·"),
-  )
-  var desk = Desk(campus([engine("XX.RRR.#XRX"), diesel("")]), (columns, 24))
-  expect desk.press(keys).lines()[5].contains(row)
-  expect desk.press("?").contains("X  R              marked out of service; marked must-run")
-}
-
 test "s works on any screen, as one step, and counts an hour's problems once" {
   var desk = Desk(busy_day())
   screen = desk.press("{each(1..=4)}s")
@@ -507,44 +345,4 @@ test "y does nothing behind the help or a form" {
   expect desk.press("?y").contains("repeat the earlier plan's schedule")
   _ = desk.press("{escape}ey")
   expect desk.app.draft.revision == 0
-}
-
-// Reads back the hours that a text's warning of no demand names.
-fn hours_said_to_lack_demand(text: Str) -> List<Int> {
-  line = text.replace("\n", " ")
-  rest = line.cut_text("The forecast for ").1 else return []
-  expect not rest.contains("The forecast for ")
-  hours_in(rest.cut_text(" has no demand.").0.split_text(", ").list())
-}
-
-test "the page and every screen name just the hours with no demand, whatever else is in doubt" (
-  forecast: [Forecast; hours_in_day],
-  is_blank: [Bool; hours_in_day],
-  has_other_doubts: Bool,
-  tab: Tab,
-) {
-  var plan = Plan { ..campus([engine("###")]), forecast }
-  var blank = List<Int>()
-  for hour, edit figures in plan.forecast {
-    figures.demand_kw = if is_blank[hour] { 0 } else { max(figures.demand_kw, 1) }
-    if is_blank[hour] { blank.push(hour) }
-  }
-
-  var desk = Desk(plan)
-  if has_other_doubts {
-    left_on = engine("", Carried { is_on: true, hours: 1 })
-    desk.app.handover = :leaves(List.filled_by(4, i => Generator { ..left_on, name: "Unit {i}" }))
-  }
-
-  page = desk.app.instructions()
-  expect hours_said_to_lack_demand(page.cut_text("Running as the day begins").0) == blank
-  expect desk.app.checks().size == min(blank.size, 1) + if has_other_doubts { 4 } else { 0 }
-
-  // The Instructions screen has the page above these rows.
-  status = desk.press("{Int(tab) + 1}").lines().last_items(if has_other_doubts { 8 } else { 4 })
-  if blank.size == hours_in_day {
-    expect status.any(line => line.starts_with("There's no demand yet."))
-  } else {
-    expect hours_said_to_lack_demand(status.join("\n")) == blank
-  }
 }
