@@ -6,7 +6,7 @@ import ../reading { checks_on }
 import ../samples { campus, diesel, engine }
 import ./machine {
   change_day, friday_file, launch, on_friday, on_saturday, on_saturday_with_forecast, press, quit,
-  read_page, saturday_file, saturday_page, screen, with_example, with_friday_planned,
+  read_page, saturday_file, saturday_page, saved_runs, screen, with_example, with_friday_planned,
 }
 
 // These keys start the engine at 00:00 on Saturday, after a rest of 21 hours, and export that.
@@ -63,6 +63,23 @@ test "a change to yesterday's plan is noticed, and can be carried over" with sce
     press(second, "c", "00:00  Engine stops after running 1 h of the 3 h it needs.")
     expect not screen(second).contains("The earlier plan")
     quit(second)
+  })
+}
+
+test "runs that c carries over block the export, until s finishes them" with scenarios {
+  with_example(() => {
+    change_day(on_saturday_with_forecast, "y", "Repeated the schedule")
+    change_day(on_friday, "jj{end} j ", upset_saturday)
+    app = launch(on_saturday_with_forecast, "CHP engine")
+    press(app, "c", "Carried over 2 generators again.")
+    expect screen(app).lines().has("Problems: 2 too soon, 5 h not covered")
+    press(app, "x", "Not exported. At 00:00, Diesel A stops")
+    expect read_file(saturday_page) is none
+
+    press(app, "s", "7,261.87 after.")
+    expect saved_runs(saturday_file)[2..] == ["0-1 15-20", "0-1"]
+    press(app, "x", "with 0 warnings.")
+    quit(app)
   })
 }
 

@@ -72,6 +72,20 @@ test "x doesn't save over a file that was edited by hand, and writes no page" wi
   })
 }
 
+test "saving resumes by itself once a changed file is moved away" with scenarios {
+  with_example(() => {
+    app = launch(on_friday, "CHP engine")
+    write_file(friday_file, example_plan.utf8_lossy() + "\n")
+    press(app, "s", "Not saved: {file_changed}")
+    expect screen(app).contains("Cost 7,170.67")
+
+    io.rename(friday_file, "moved.json")
+    expect becomes_true(3s, () => not screen(app).contains("Not saved"))
+    expect saved_runs() == ["0-24", "6-23", "15-20", ""]
+    quit(app)
+  })
+}
+
 test "a file that's replaced by an exact copy is saved as usual" with scenarios {
   with_example(() => {
     app = launch(on_friday, "CHP engine")
