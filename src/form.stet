@@ -1,27 +1,27 @@
 // The forms in which generators, forecasts and the grid's limit are typed, and what they accept.
 import unicode
 import ./amounts {
-  Hour, Hours, Kw, Money, PerKwh, Price, RunningCost, StartCost, hours_in_day, max_hours, max_kw,
+  Hour, Hours, Kw, Money, PerKwh, Price, RunningCost, StartCost, hours_in_day, max_hours,
 }
 import ./generator { Carried, Generator, Name }
 import ./plan { Forecast, Plan, has_distinct_names }
 
 pub type Subject = new_generator | generator(Size) | forecast(Hour) | grid
 
-pub table Field | label: Str {
-  title         | "Name"
-  min_kw        | "Minimum output, kW"
-  max_kw        | "Maximum output, kW"
-  running_cost  | "Running cost per kWh"
-  start_cost    | "Cost of each start"
-  min_hours_on  | "Minimum hours on"
-  min_hours_off | "Minimum hours off"
-  carried_state | "On or off as yesterday ends"
-  carried_hours | "Hours it has been so by then"
-  demand_kw     | "Demand, kW"
-  solar_kw      | "Solar, kW"
-  price         | "Grid price per kWh"
-  grid_limit_kw | "Most that can be imported, kW"
+pub table Field  | label: Str {
+  generator_name | "Name"
+  min_kw         | "Minimum output, kW"
+  max_kw         | "Maximum output, kW"
+  running_cost   | "Running cost per kWh"
+  start_cost     | "Cost of each start"
+  min_hours_on   | "Minimum hours on"
+  min_hours_off  | "Minimum hours off"
+  carried_state  | "On or off as yesterday ends"
+  carried_hours  | "Hours it has been so by then"
+  demand_kw      | "Demand, kW"
+  solar_kw       | "Solar, kW"
+  price          | "Grid price per kWh"
+  grid_limit_kw  | "Most that can be imported, kW"
 }
 
 // A field keeps its `current` value unless something is typed, so typing replaces it.
@@ -32,7 +32,7 @@ pub data Refusal { field: Field, reason: Text }
 pub data Form { subject: Subject, entries: List<Entry>, refusal: Refusal? = none }
 
 const generator_fields: List<Field> = [
-  :title,
+  :generator_name,
   :min_kw,
   :max_kw,
   :running_cost,
@@ -60,7 +60,7 @@ pub fn Form.new(subject: Subject, plan: Plan) -> Form {
 
 fn generator_values(generator: Generator) -> List<(Field, Text)> {
   [
-    (:title, generator.name),
+    (:generator_name, generator.name),
     (:min_kw, "{generator.min_kw}"),
     (:max_kw, "{generator.max_kw}"),
     (:running_cost, "{generator.running_cost}"),
@@ -92,17 +92,17 @@ pub fn Form.apply(self, edit plan: Plan) {
   }
 
   if plan.repeated_name() is not none {
-    fail Refusal { field: :title, reason: "Another generator has that name." }
+    fail Refusal { field: :generator_name, reason: "Another generator has that name." }
   }
 }
 
 // It stays all day in the state that it's carried over in.
 fn Form.read_generator(self) -> Generator {
-  name = Name.of(@text(:title))
-    else fail Refusal { field: :title, reason: "Type a name, with no control characters." }
+  name = Name.of(@text(:generator_name))
+    else fail Refusal { field: :generator_name, reason: "Type a name, with no control characters." }
   min_kw = @read_kw(:min_kw)
-  high = @read_kw(:max_kw)
-  if high < min_kw {
+  max_kw = @read_kw(:max_kw)
+  if max_kw < min_kw {
     fail Refusal { field: :max_kw, reason: "That's below the minimum output." }
   }
 
@@ -114,7 +114,7 @@ fn Form.read_generator(self) -> Generator {
   Generator {
     name,
     min_kw,
-    max_kw: high,
+    max_kw,
     running_cost,
     start_cost,
     min_hours_on,
@@ -132,7 +132,7 @@ fn Form.text(self, field: Field) -> Str {
 
 fn Form.read_kw(self, field: Field) -> Kw {
   if @text(field).to_int() is some(number) and Kw.of(number) is some(kw) { return kw }
-  fail Refusal { field, reason: "Type whole kilowatts, from 0 to {max_kw}." }
+  fail Refusal { field, reason: "Type whole kilowatts, from 0 to {amounts.max_kw}." }
 }
 
 fn Form.read_hours(self, field: Field) -> Hours {

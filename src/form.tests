@@ -17,7 +17,7 @@ fn filled(plan: Plan, subject: Subject, typed: [(Field, Str)]) -> Plan {
 
 test "a new generator has what was typed, and stays as it was at midnight" {
   plan = filled(campus([]), :new_generator, [
-    (:title, " CHP "),
+    (:generator_name, " CHP "),
     (:min_kw, "400"),
     (:max_kw, "1200"),
     (:running_cost, "0.085"),
@@ -43,8 +43,11 @@ test "a new generator has what was typed, and stays as it was at midnight" {
 }
 
 test "a new generator has no value that wasn't typed" {
-  expect filled(campus([]), :new_generator, []) fails Refusal { field: :title, .. }
-  expect filled(campus([]), :new_generator, [(:title, "CHP")]) fails Refusal { field: :min_kw, .. }
+  expect filled(campus([]), :new_generator, []) fails Refusal { field: :generator_name, .. }
+  expect filled(campus([]), :new_generator, [(:generator_name, "CHP")]) fails Refusal {
+    field: :min_kw,
+    ..,
+  }
 }
 
 test "a form that's left blank changes nothing" (unit: Generator, forecast: Forecast, limit: Kw) {
@@ -63,8 +66,8 @@ test "only the fields that are typed in change" {
 }
 
 const bad_values: List<(Subject, Field, Str)> = [
-  (:generator(0), :title, "diesel"),
-  (:generator(0), :title, "a\x1bb"),
+  (:generator(0), :generator_name, "diesel"),
+  (:generator(0), :generator_name, "a\x1bb"),
   (:generator(0), :min_kw, "-1"),
   (:generator(0), :min_kw, "1.5"),
   (:generator(0), :max_kw, "199"),

@@ -99,18 +99,21 @@ fn product(sizes: [Int]) -> Int {
 
 // Adds an hour's own score to each entry of the table for the end of that hour.
 fn Search.add_hour(edit self, edit scores: [Score], group: [Size], hour: Hour) {
-  // Many entries have the same members running, so each such set is scored once.
+  // Many entries have the same members running, so each such set is scored once. `set_of_entry` has
+  // each entry's position in `sets`. Both lists grow by one member at a time.
   var sets: List<Running> = [@current[hour]], set_of_entry: List<Int> = [0]
   for row in group {
+    // Each set splits into one for each of this member's states.
     states = @routes[row].states_in(hour)
     var more_sets = List<Running>(), more_entries = List<Int>()
     for set in sets {
       for is_on in states { more_sets.push(with_state(set, row, is_on)) }
     }
 
-    for set in set_of_entry {
+    // Each entry splits into one for each of its junctions.
+    for position in set_of_entry {
       for junction in @routes[row].at[hour + 1] {
-        more_entries.push(states.size * set + Int(junction.is_on != states[0]))
+        more_entries.push(position_after_split(position, states, junction.is_on))
       }
     }
 
@@ -118,7 +121,14 @@ fn Search.add_hour(edit self, edit scores: [Score], group: [Size], hour: Hour) {
   }
 
   set_scores = sets.map(set => @score(hour, set))
-  for entry, set in set_of_entry { scores[entry] = scores[entry].plus(set_scores[set]) }
+  for entry, position in set_of_entry { scores[entry] = scores[entry].plus(set_scores[position]) }
+}
+
+// Where to find the part of a set that has `is_on`, once every set has been split by `states`. Each
+// set before it now takes `states.size` places. There are at most two states, so one that isn't the
+// first is the second.
+fn position_after_split(position: Int, states: [Bool], is_on: Bool) -> Int {
+  position * states.size + Int(is_on != states[0])
 }
 
 // This leaves out the cost of starts, which depends on the hour before.
