@@ -3,7 +3,7 @@ import extra/tui { Color, Frame, Style }
 import ./amounts { Hour, hours_in_day }
 import ./app { App }
 import ./balance { Balance }
-import ./generator { Carried, Mark }
+import ./generator { Carried, Generator, Mark }
 import ./shortening { least_name_width, shorten }
 import ./wording { kw }
 
@@ -147,29 +147,9 @@ fn Pen.draw_generator(edit self, edit frame: Frame, app: App, i: Size) {
   value = if generator.is_on[@hour] { kw(loads[@hour]) } else { "off" }
   width = @cell_width
   @draw_row(edit frame, "", value, hour => {
-    is_on = generator.is_on[hour]
-    is_too_soon = generator.switches_too_soon(hour)
-    letter = mark_letter(generator.marks[hour])
-    if is_selected and hour == app.hour {
-      Cell {
-        text: letter?.repeat(width) else state_label(is_on, width),
-        style: Style { ..cursor, color: if is_too_soon { :red } else { :usual } },
-      }
-    } else if is_too_soon {
-      Cell { text: too_soon_label(is_on, letter, width), style: alarm }
-    } else if letter is some(shown) {
-      rest = if is_on {
-        bar(loads[hour], generator.max_kw, width - 1, :green).text
-      } else {
-        shown.repeat(width - 1)
-      }
-
-      Cell { text: shown + rest, style: Style { color: if is_on { :green } else { :yellow } } }
-    } else if is_on {
-      bar(loads[hour], generator.max_kw, width, :green)
-    } else {
-      nothing
-    }
+    look = look_of(generator, hour, loads[hour], has_cursor: is_selected and hour == app.hour)
+    letter = mark_letter(generator.marks[hour]) else return look.cell(width)
+    look.marked_cell(letter, width)
   })
 }
 
@@ -178,16 +158,33 @@ fn carried_label(carried: Carried) -> Text {
   "{if carried.is_on { "on " } else { "off" }} {hours.pad_start(3)}"
 }
 
-table mark_letter(mark: Mark) -> Str? {
-  :unmarked       => none
-  :out_of_service => "X"
-  :must_run       => "R"
+// What a generator's cell shows, apart from any mark. The first that applies hides the rest.
+type Look =
+  | under_cursor(is_on: Bool, is_too_soon: Bool)
+  | too_soon(is_on: Bool)
+  | running(load_kw: Int, max_kw: Int)
+  | resting
+
+fn look_of(generator: Generator, hour: Hour, load_kw: Int, has_cursor: Bool) -> Look {
+  (is_on, is_too_soon) = (generator.is_on[hour], generator.switches_too_soon(hour))
+  if has_cursor { return :under_cursor(is_on, is_too_soon) }
+  if is_too_soon { return :too_soon(is_on) }
+  if is_on { :running(load_kw, generator.max_kw) } else { :resting }
 }
 
-// If there's no room for both, a mark is shown in place of the "!", since the problems are listed.
-fn too_soon_label(is_on: Bool, letter: Str?, width: Size) -> Text {
-  if letter is some(shown) and width == 1 { return shown }
-  "!" + (letter else if is_on { "▇" } else { " " }).repeat(width - 1)
+fn Look.cell(self, width: Size) -> Cell {
+  match self {
+    :under_cursor(is_on, is_too_soon) => Cell {
+      text: state_label(is_on, width),
+      style: Style { ..cursor, color: if is_too_soon { :red } else { :usual } },
+    }
+    :too_soon(is_on) => Cell {
+      text: "!" + (if is_on { "▇" } else { " " }).repeat(width - 1),
+      style: alarm,
+    }
+    :running(load_kw, max_kw) => bar(load_kw, max_kw, width, :green)
+    :resting => nothing
+  }
 }
 
 fn state_label(is_on: Bool, width: Size) -> Text {
@@ -196,6 +193,24 @@ fn state_label(is_on: Bool, width: Size) -> Text {
     2 => if is_on { "ON" } else { "--" }
     else => (if is_on { "ON" } else { "OFF" }).pad_end(width)
   }
+}
+
+table mark_letter(mark: Mark) -> Str? {
+  :unmarked       => none
+  :out_of_service => "X"
+  :must_run       => "R"
+}
+
+// A mark's letter fills the cell, except that a "!" or a load's bar stays if there's room for both.
+// The "!" can be spared, since the problems are listed.
+fn Look.marked_cell(self, letter: Str, width: Size) -> Cell {
+  text: Text = match self {
+    :too_soon(_) if width > 1 => "!" + letter.repeat(width - 1)
+    :running(_, _) => letter + @cell(width - 1).text
+    else => letter.repeat(width)
+  }
+
+  Cell { text, style: if self is :resting { Style { color: :yellow } } else { @cell(width).style } }
 }
 
 fn Pen.draw_cover(edit self, edit frame: Frame, balances: [Balance]) {
