@@ -1,6 +1,8 @@
 // A generator, the hours that it's planned to run, their marks, and its minimum running and resting
 // times.
+import arrays
 import ./amounts { Boundary, Hour, Hours, Kw, RunningCost, StartCost, hours_in_day, max_hours }
+import ./stretch { Stretch, stretches_of }
 
 pub type Name = Text where is_name(it), "must be one line that isn't blank"
 
@@ -71,16 +73,17 @@ pub fn Generator.copy_hours(edit self, wanted: [Bool; hours_in_day]) -> Int {
   refused
 }
 
-// Where the unbroken stretch of hours that have this hour's mark ends.
-pub fn Generator.end_of_stretch(self, from: Hour) -> Boundary {
-  claim result > from and every hour in from..result { @marks[hour] == @marks[from] }
-  claim result == hours_in_day or @marks[result] != @marks[from]
-
-  for hour in from + 1..hours_in_day {
-    if @marks[hour] != @marks[from] { return hour }
+pub fn Generator.stretches_marked(self, mark: Mark) -> List<Stretch> {
+  claim every hour: Hour {
+    (@marks[hour] == mark) == any stretch in result { stretch.from <= hour < stretch.to }
   }
 
-  hours_in_day
+  claim every stretch in result {
+    (stretch.from == 0 or @marks[stretch.from - 1] != mark)
+      and (stretch.to == hours_in_day or @marks[stretch.to] != mark)
+  }
+
+  stretches_of(arrays.map(@marks, each => each == mark))
 }
 
 // Sets a mark and the state that goes with it. If the hour has that mark, it's cleared from there
@@ -88,30 +91,15 @@ pub fn Generator.end_of_stretch(self, from: Hour) -> Boundary {
 pub fn Generator.toggle_mark(edit self, at: Hour, mark: Mark) {
   require mark is not :unmarked
 
-  if @marks[at] == mark {
-    for hour in at..@end_of_stretch(at) { @marks[hour] = :unmarked }
+  stretches = @stretches_marked(mark)
+  if stretches.first_where(each => each.has(at)) is some(marked) {
+    for hour in at..marked.to { @marks[hour] = :unmarked }
   } else {
     @set_hour(at, mark, mark is :must_run)
   }
 }
 
 pub fn Generator.begins_out_of_service(self) -> Bool { @marks[0] is :out_of_service }
-
-// The hours that begin a stretch out of service, in order.
-pub fn Generator.outage_starts(self) -> List<Hour> {
-  claim every hour: Hour {
-    result.has(hour)
-      == (@marks[hour] is :out_of_service
-        and (hour == 0 or @marks[hour - 1] is not :out_of_service))
-  }
-
-  var starts = List<Hour>()
-  for hour, mark in @marks {
-    if mark is :out_of_service and (hour == 0 or @marks[hour - 1] != mark) { starts.push(hour) }
-  }
-
-  starts
-}
 
 // Whether the generator is known to be in this state in an hour, which is below 0 for yesterday.
 pub spec fn is_in_state(generator: Generator, hour: Int, is_on: Bool) -> Bool {

@@ -112,9 +112,8 @@ fn order_row(plan: Plan, sheet: Sheet, order: Order) -> List<Text> {
 fn load_text(load: Int) -> Text { "load to {wording.kw(load)}" }
 
 fn outage_lines(generator: Generator) -> List<Text> {
-  generator.outage_starts().map(from => {
-    "Out of service: {generator.name} {clock(from)}-{clock(generator.end_of_stretch(from))}"
-  })
+  outages = generator.stretches_marked(:out_of_service)
+  outages.map(outage => "Out of service: {generator.name} {wording.times(outage)}")
 }
 
 fn is_ever_switched(generator: Generator) -> Bool {

@@ -1,9 +1,11 @@
 // Everything that the energy manager enters for one day.
+import arrays
 import json { Json }
 import time
 import unicode
-import ./amounts { Boundary, Hour, Kw, Price, hours_in_day, max_hours }
+import ./amounts { Hour, Kw, Price, hours_in_day, max_hours }
 import ./generator { Carried, Generator, Mark, Name, is_in_state, keeps_minimums, no_marks }
+import ./stretch { Stretch, stretches_of }
 
 // What's expected in one hour. `price` is the grid's.
 pub data Forecast { demand_kw: Kw = 0, solar_kw: Kw = 0, price: Price = 0 }
@@ -23,27 +25,12 @@ pub fn Plan.new(date: time.Date) -> Plan {
 
 pub fn Plan.has_demand(self) -> Bool { @forecast.any(hour => hour.demand_kw > 0) }
 
-// Where each unbroken stretch of hours with no demand begins and ends, in order.
-pub fn Plan.stretches_without_demand(self) -> List<(Hour, Boundary)> {
+pub fn Plan.stretches_without_demand(self) -> List<Stretch> {
   claim every hour, figures in @forecast {
-    (figures.demand_kw == 0) == any (from, to) in result { from <= hour < to }
+    (figures.demand_kw == 0) == any stretch in result { stretch.from <= hour < stretch.to }
   }
 
-  var stretches = List<(Hour, Boundary)>()
-  for hour, figures in @forecast {
-    invariant every (from, to) in stretches {
-      from < to <= hour and every each in from..to { @forecast[each].demand_kw == 0 }
-    }
-
-    if figures.demand_kw > 0 { continue }
-    if edit stretches.last() is some(last) and last.1 == hour {
-      last.1 = hour + 1
-    } else {
-      stretches.push((hour, hour + 1))
-    }
-  }
-
-  stretches
+  stretches_of(arrays.map(@forecast, figures => figures.demand_kw == 0))
 }
 
 pub spec fn has_same_name(a: Generator, b: Generator) -> Bool {

@@ -6,11 +6,14 @@ import ./balance { Balance, Source }
 import ./generator { Carried, Generator }
 import ./plan { Plan }
 import ./sheet { Problem, Sheet }
+import ./stretch { Stretch }
 import ./suggestion { NoSuggestion, max_generators }
 
 pub const clock_change = "The clocks change on this day, but it's planned as 24 hours."
 
 pub fn clock(hour: Boundary) -> Text { "{hour.zero_pad(2)}:00" }
+
+pub fn times(stretch: Stretch) -> Text { "{clock(stretch.from)}-{clock(stretch.to)}" }
 
 pub fn day(date: time.Date) -> Text { "{zone.format("%a", date.start_of_day())} {date}" }
 
@@ -42,7 +45,7 @@ pub fn never_started(name: Str) -> Text {
 pub fn no_demand(plan: Plan) -> Text? {
   claim (result is none) == every hour in plan.forecast { hour.demand_kw > 0 }
 
-  stretches = plan.stretches_without_demand().map(((from, to)) => "{clock(from)}-{clock(to)}")
+  stretches = plan.stretches_without_demand().map(times)
   if stretches.is_empty() { none } else { "The forecast for {stretches.join(", ")} has no demand." }
 }
 
