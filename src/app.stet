@@ -6,7 +6,8 @@ import ./form { Form, Refusal, Subject }
 import ./generator { Carried, Generator, Mark }
 import ./handover { Doubt, Handover }
 import ./instructions { check_lines, write_instructions }
-import ./plan { Forecast, Plan, has_copied_hours, has_distinct_names, has_same_name }
+import ./naming { has_distinct_names, has_same_name }
+import ./plan { Forecast, Plan, has_copied_hours }
 import ./suggestion { differs_only_in_schedule, suggest }
 import ./switching { TooSoon, keeps_all_minimums }
 import ./wording

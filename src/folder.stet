@@ -4,7 +4,8 @@ import io
 import json { Json }
 import time
 import ./amounts { Kw, Price }
-import ./plan { Plan, has_distinct_names }
+import ./naming { has_distinct_names, repeated_name }
+import ./plan { Plan }
 import ./versions { OwnVersions }
 
 pub data BadPlan { date: time.Date, reason: Text }
@@ -85,7 +86,7 @@ fn parse_plan(saved: [u8], date: time.Date) -> Plan {
 
   // A copy of another day's file would be saved over that day's.
   if plan.date != date { fail BadPlan { date, reason: "it's dated {plan.date}" } }
-  if plan.repeated_name() is some(name) {
+  if repeated_name(plan.generators) is some(name) {
     fail BadPlan { date, reason: "two generators are called {name}" }
   }
 

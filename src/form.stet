@@ -4,7 +4,8 @@ import ./amounts {
   Hour, Hours, Kw, Money, PerKwh, Price, RunningCost, StartCost, hours_in_day, max_hours,
 }
 import ./generator { Carried, Generator, Name }
-import ./plan { Forecast, Plan, has_distinct_names }
+import ./naming { has_distinct_names, repeated_name }
+import ./plan { Forecast, Plan }
 
 pub type Subject = new_generator | generator(Size) | forecast(Hour) | grid
 
@@ -91,7 +92,7 @@ pub fn Form.apply(self, edit plan: Plan) {
     :grid => plan.grid_limit_kw = @read_kw(:grid_limit_kw)
   }
 
-  if plan.repeated_name() is not none {
+  if repeated_name(plan.generators) is not none {
     fail Refusal { field: :generator_name, reason: "Another generator has that name." }
   }
 }

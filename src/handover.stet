@@ -1,8 +1,8 @@
 // Compares how a plan begins with how the plan before it ends. Minimum times are judged by a plan's
 // own carried hours, so they can only be relied on if the two agree.
-import unicode
 import ./generator { Carried, Generator, Name }
-import ./plan { Plan, has_distinct_names, has_same_name }
+import ./naming { Roster, has_distinct_names, has_same_name }
+import ./plan { Plan }
 
 // What's known of the latest earlier plan. It leaves its generators as a new day would begin them.
 pub type Handover = no_plan | unreadable(reason: Text) | leaves(generators: List<Generator>)
@@ -39,10 +39,10 @@ pub fn Handover.differences(self, plan: Plan) -> List<(Size, Carried)> {
     }
   }
 
-  expected = Map.of(@generators(), each => (unicode.name_key(each.name), each.carried))
+  roster = Roster(@generators())
   var differences = List<(Size, Carried)>()
   for i, generator in plan.generators {
-    carried = expected.get(unicode.name_key(generator.name)) else continue
+    carried = roster.namesake(generator)?.carried else continue
     if carried != generator.carried { differences.push((i, carried)) }
   }
 
@@ -59,10 +59,10 @@ fn Handover.missing(self, plan: Plan) -> List<Generator> {
         and every later in plan.generators { not has_same_name(earlier, later) })
   }
 
-  names = name_keys(plan.generators)
+  roster = Roster(plan.generators)
   @generators().filter(each => {
     is_idle = not each.carried.is_on and each.carried.hours >= each.min_hours_off
-    not is_idle and not names.has(unicode.name_key(each.name))
+    not is_idle and roster.namesake(each) is none
   })
 }
 
@@ -79,10 +79,11 @@ fn Handover.run_despite_outage(self, plan: Plan) -> List<Generator> {
         })
   }
 
-  left_out = name_keys(@generators().filter(each => each.begins_out_of_service()))
+  left_out = @generators().filter(each => each.begins_out_of_service())
+  roster = Roster(left_out)
   plan.generators.filter(each => {
     is_run = each.is_on.has(true) and not each.begins_out_of_service()
-    is_run and left_out.has(unicode.name_key(each.name))
+    is_run and roster.namesake(each) is not none
   })
 }
 
@@ -97,12 +98,8 @@ fn Handover.never_started(self, plan: Plan) -> List<Generator> {
   }
 
   :leaves(left) = self else return []
-  names = name_keys(left)
-  plan.generators.filter(each => each.carried.is_on and not names.has(unicode.name_key(each.name)))
-}
-
-fn name_keys(generators: [Generator]) -> Set<Text> {
-  Set.of(generators.map(each => unicode.name_key(each.name)))
+  roster = Roster(left)
+  plan.generators.filter(each => each.carried.is_on and roster.namesake(each) is none)
 }
 
 // All that the manager and the operators have to check before they rely on the plan.

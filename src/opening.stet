@@ -2,7 +2,8 @@
 import time
 import ./app { App }
 import ./folder { load_first_after, load_instructions, load_latest_before, load_plan }
-import ./plan { Plan, has_distinct_names }
+import ./naming { has_distinct_names }
+import ./plan { Plan }
 import ./wording
 
 pub fn open_day(folder: Path, date: time.Date) -> App {

@@ -2,9 +2,9 @@
 import arrays
 import json { Json }
 import time
-import unicode
 import ./amounts { Hour, Kw, Price, hours_in_day, max_hours }
-import ./generator { Carried, Generator, Mark, Name, is_in_state, keeps_minimums, no_marks }
+import ./generator { Carried, Generator, Mark, is_in_state, keeps_minimums, no_marks }
+import ./naming { Roster, has_distinct_names, has_same_name }
 import ./stretch { Stretch, stretches_of }
 
 // What's expected in one hour. `price` is the grid's.
@@ -31,28 +31,6 @@ pub fn Plan.stretches_without_demand(self) -> List<Stretch> {
   }
 
   stretches_of(arrays.map(@forecast, figures => figures.demand_kw == 0))
-}
-
-pub spec fn has_same_name(a: Generator, b: Generator) -> Bool {
-  unicode.name_key(a.name) == unicode.name_key(b.name)
-}
-
-pub spec fn has_distinct_names(generators: [Generator]) -> Bool {
-  every j, later in generators {
-    every earlier in generators[..j] { not has_same_name(earlier, later) }
-  }
-}
-
-// Operators know a generator by its name, so two can't share one, even in different capitals.
-pub fn Plan.repeated_name(self) -> Name? {
-  claim (result is none) == has_distinct_names(@generators)
-
-  var seen = Set<Text>()
-  for generator in @generators {
-    if not seen.add(unicode.name_key(generator.name)) { return generator.name }
-  }
-
-  none
 }
 
 // Whether `after` has the hours of `before`'s namesake in `earlier` wherever there's no mark, and
@@ -84,11 +62,11 @@ pub fn Plan.copy_schedule(edit self, earlier: Plan) -> Int {
     every i, generator in @generators { has_copied_hours(generator, before[i], earlier) }
   }
 
-  schedules = Map.of(earlier.generators, each => (unicode.name_key(each.name), each.is_on))
+  roster = Roster(earlier.generators)
   var refused = 0
   for edit generator in @generators {
-    wanted = schedules.get(unicode.name_key(generator.name)) else continue
-    refused += generator.copy_hours(wanted)
+    source = roster.namesake(generator) else continue
+    refused += generator.copy_hours(source.is_on)
   }
 
   refused

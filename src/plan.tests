@@ -21,12 +21,6 @@ test "days that had no plan add to the hours carried over" {
     == max_hours
 }
 
-test "a name is repeated even in other capitals" {
-  expect campus([engine(""), diesel("")]).repeated_name() is none
-  expect campus([engine(""), Generator { ..diesel(""), name: "ENGINE" }]).repeated_name()
-    == "ENGINE"
-}
-
 test "an outage at 23:00 lasts all of a new day, and no other mark carries over" {
   evening = ".".repeat(22)
   plan = campus([engine("R{evening}X"), diesel("{evening}XR"), diesel("{evening}X.")])
