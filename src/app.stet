@@ -3,8 +3,8 @@ import time
 import ./amounts { Hour, Money, hours_in_day }
 import ./draft { Draft }
 import ./form { Form, Refusal, Subject }
-import ./generator { Carried, Generator, Mark }
-import ./handover { Doubt, Handover }
+import ./generator { Carried, Generator, Mark, is_carried_from }
+import ./handover { Doubt, Handover, Neighbor }
 import ./instructions { check_lines, write_instructions }
 import ./naming { has_distinct_names, has_same_name }
 import ./plan { Forecast, Plan, has_copied_hours }
@@ -21,9 +21,8 @@ pub data App {
   saved_revision: Int = 0,  // the draft's, as it was opened or last saved
   save_problem: Text? = none,
   exported: Text? = none,  // what the file of instructions holds
-  handover: Handover = :no_plan,
-  earlier_plan: Plan? = none,  // the one that the handover is from
-  next_plan: Plan? = none,     // the first that's later than this one
+  earlier: Neighbor = :no_plan,
+  next: Neighbor = :no_plan,
   has_clock_change: Bool = false,
   tab: Tab = :plan,
   row: Size = 0,
@@ -39,16 +38,26 @@ pub fn App.new(take plan: Plan) -> App { App { draft: Draft(plan) } }
 // version, so a change needs saving even once it's undone.
 pub fn App.needs_saving(self) -> Bool { @draft.revision != @saved_revision }
 
-pub fn App.doubts(self) -> List<Doubt> { @handover.doubts(@draft.plan) }
+pub fn App.doubts(self) -> List<Doubt> {
+  claim every reason: Text {
+    result.has(:unchecked(reason)) == (@earlier == :unreadable(reason))
+  }
+
+  match @earlier {
+    :no_plan => []
+    :unreadable(reason) => [:unchecked(reason)]
+    :found(earlier) => Handover { from: earlier, to: @draft.plan }.doubts()
+  }
+}
 
 // The date of the next plan, if that doesn't begin as this one now ends. Its page may already be
 // with the operators.
 pub fn App.upset_day(self) -> time.Date? {
   // A first plan that's only been looked at isn't kept, so the next day has nothing to fit.
-  if @is_new and @handover is :no_plan { return none }
-  next = try @next_plan
-  handover = Handover.leaves(@draft.plan.continued_on(next.date).generators)
-  if handover.doubts(next).is_empty() { none } else { next.date }
+  if @is_new and @earlier is :no_plan { return none }
+  :found(next) = @next else return none
+  handover = Handover { from: @draft.plan, to: next }
+  if handover.doubts().is_empty() { none } else { next.date }
 }
 
 pub fn App.checks(self) -> List<Text> { check_lines(@draft.plan, @has_clock_change, @doubts()) }
@@ -152,9 +161,9 @@ pub fn App.take_suggestion(edit self) {
 // The copy may break a minimum time, as a toggle may.
 pub fn App.repeat_earlier_schedule(edit self) uses nothing {
   spec before = old @draft.plan
-  claim @earlier_plan == old @earlier_plan and differs_only_in_schedule(@draft.plan, before)
-  claim if @earlier_plan is none { @draft.plan == before }
-  claim if @earlier_plan is some(source) and has_distinct_names(source.generators) {
+  claim @earlier == old @earlier and differs_only_in_schedule(@draft.plan, before)
+  claim if @earlier is not :found(_) { @draft.plan == before }
+  claim if @earlier is :found(source) and has_distinct_names(source.generators) {
     every i, generator in @draft.plan.generators {
       has_copied_hours(generator, before.generators[i], source)
     }
@@ -170,8 +179,8 @@ pub fn App.repeat_earlier_schedule(edit self) uses nothing {
   // It's one step to undo, or none.
   claim if @draft.plan == before { identical(@draft, old @draft) } else { @draft.undoes_to(before) }
 
-  earlier = @earlier_plan else {
-    @notice = if @handover is :no_plan {
+  :found(earlier) = @earlier else {
+    @notice = if @earlier is :no_plan {
       "Nothing changed. There's no earlier plan."
     } else {
       "Nothing changed. The earlier plan can't be read."
@@ -218,11 +227,12 @@ pub fn App.carry_over_again(edit self) {
   }
 
   // A generator that the earlier plan has gets its hours, and any other keeps what was typed.
-  claim if has_distinct_names(@handover.generators()) {
+  claim if @earlier is :found(source) and has_distinct_names(source.generators) {
+    days = time.days_between(source.date, before.date)
     every i, generator in before.generators {
-      every earlier in @handover.generators() {
+      every earlier in source.generators {
         if has_same_name(earlier, generator) {
-          @draft.plan.generators[i].carried == earlier.carried
+          is_carried_from(@draft.plan.generators[i].carried, earlier, days)
         }
       }
     }
@@ -230,10 +240,15 @@ pub fn App.carry_over_again(edit self) {
 
   claim every i, generator in before.generators {
     @draft.plan.generators[i].carried == generator.carried
-      or any earlier in @handover.generators() { has_same_name(earlier, generator) }
+      or (@earlier is :found(source)
+        and any earlier in source.generators { has_same_name(earlier, generator) })
   }
 
-  differences = @handover.differences(@draft.plan)
+  differences = match @earlier {
+    :found(earlier) => Handover { from: earlier, to: @draft.plan }.differences()
+    :no_plan | :unreadable(_) => []
+  }
+
   @draft.change(plan => set_carried(edit plan.generators, differences))
   @notice = "Carried over {differences.size.with_noun("generator", "generators")} again."
 }

@@ -101,6 +101,8 @@ pub fn Generator.toggle_mark(edit self, at: Hour, mark: Mark) {
 
 pub fn Generator.begins_out_of_service(self) -> Bool { @marks[0] is :out_of_service }
 
+pub fn Generator.ends_out_of_service(self) -> Bool { @marks[hours_in_day - 1] is :out_of_service }
+
 // Whether the generator is known to be in this state in an hour, which is below 0 for yesterday.
 pub spec fn is_in_state(generator: Generator, hour: Int, is_on: Bool) -> Bool {
   if hour < 0 {
@@ -176,12 +178,46 @@ pub fn Generator.switches_too_soon(self, hour: Hour) -> Bool {
   @is_on[hour] != was_on and @hours_held(hour) < @min_hours(was_on)
 }
 
-// What this day carries into the next. The count stops at `max_hours`, which meets any minimum.
-pub fn Generator.carried_forward(self) -> Carried {
-  claim result.is_on == @is_on[hours_in_day - 1]
-  claim stays_in_state(self, hours_in_day - result.hours, hours_in_day, result.is_on)
-  claim result.hours == max_hours
-    or not is_in_state(self, hours_in_day - result.hours - 1, result.is_on)
+// Whether a generator is in a state in an hour of a later day. `earlier` has the last hours that
+// were planned before that day, `days` earlier, and `hour` is below 0 for all that came before it.
+spec fn was_in_state(earlier: Generator, days: Int, hour: Int, is_on: Bool) -> Bool {
+  is_in_state(earlier, min(days * hours_in_day + hour, hours_in_day - 1), is_on)
+}
 
-  Carried { is_on: @was_on_before(hours_in_day), hours: min(@hours_held(hours_in_day), max_hours) }
+// Whether `carried` is the state that `earlier` is left in, and all the hours that it has been in
+// it.
+pub spec fn is_carried_from(carried: Carried, earlier: Generator, days: Int) -> Bool {
+  carried.is_on == earlier.is_on[hours_in_day - 1]
+    and every hour in -carried.hours..0 { was_in_state(earlier, days, hour, carried.is_on) }
+    and (carried.hours == max_hours
+      or not was_in_state(earlier, days, -carried.hours - 1, carried.is_on))
+}
+
+// What this day carries into the one that's `days` later. It's taken to have stayed as it was left
+// through any days between, since they had no instructions. The count stops at `max_hours`, which
+// meets any minimum.
+pub fn Generator.carried_forward(self, days: Int = 1) -> Carried {
+  require days >= 1
+  claim is_carried_from(result, self, days)
+
+  hours = @hours_held(hours_in_day) + (days - 1) * hours_in_day
+  Carried { is_on: @was_on_before(hours_in_day), hours: min(hours, max_hours) }
+}
+
+// However the later day is then planned, its switches are judged as if the days were one: none is
+// let through before its minimum time is really up, and none is refused once it is.
+pub proof fn minimums_span_days(earlier: Generator, days: Int, later: Generator, hour: Hour) {
+  require days >= 1 and is_carried_from(later.carried, earlier, days)
+
+  spec was_on = later.was_on_before(hour)
+  spec needed = if was_on { later.min_hours_on } else { later.min_hours_off }
+  claim if later.is_on[hour] != was_on {
+    keeps_minimums(later, hour) == every past in hour - needed..hour {
+      if past >= 0 {
+        later.is_on[past] == was_on
+      } else {
+        was_in_state(earlier, days, past, was_on)
+      }
+    }
+  }
 }

@@ -2,105 +2,72 @@
 import time
 import ./app { App }
 import ./folder { load_first_after, load_instructions, load_latest_before, load_plan }
+import ./handover { Neighbor }
 import ./naming { has_distinct_names }
 import ./plan { Plan }
 import ./wording
 
 pub fn open_day(folder: Path, date: time.Date) -> App {
   claim if succeeds {
-    result.draft.plan.date == date and has_distinct_names(result.handover.generators())
+    result.draft.plan.date == date
+      and load_plan(_, date) returned _
+      and load_latest_before(_, date) called
   }
 
   // A day that has a plan is never begun afresh, since that would be saved over it.
-  claim before begin(_, day) { day == date and last load_plan(_, date) returned none }
-  claim before resume(_, plan) {
-    last load_plan(_, date) returned some(saved) and plan == saved
-  }
-
   claim if succeeds {
-    (any begin(_, _) returned begun { result.draft.plan == begun.draft.plan })
-      or (any resume(_, _) returned resumed { result.draft.plan == resumed.draft.plan })
-  }
-
-  claim if succeeds {
-    load_latest_before(_, date) called and every load_latest_before(_, _) returned found {
-      if found is some(earlier) {
-        result.handover is :leaves(left) and left == earlier.continued_on(date).generators
-      } else {
-        result.handover is :no_plan
-      }
-    }
-  }
-
-  claim if succeeds and load_latest_before failed _ { result.handover is :unreadable(_) }
-
-  // The plan that can be repeated is the one that hours are carried over from.
-  claim if succeeds {
-    every load_latest_before(_, _) returned found { result.earlier_plan == found }
-  }
-
-  claim if succeeds and load_latest_before failed _ { result.earlier_plan is none }
-
-  var app = if load_plan(folder, date) is some(plan) {
-    resume(folder, plan)
-  } else {
-    begin(folder, date)
-  }
-
-  app.exported = load_instructions(folder, date)
-  app.next_plan = load_first_after(folder, date) catch e {
-    app.notice = "The next plan wasn't checked: {e}. {app.notice}"
-    none
-  }
-
-  app
-}
-
-// This plan doesn't need the earlier one, so it can be opened even if that's damaged.
-fn resume(folder: Path, plan: Plan) -> App {
-  claim result.draft.plan == plan
-
-  var app = App(plan)
-  earlier = load_latest_before(folder, plan.date) catch e {
-    app.handover = :unreadable("{e}")
-    return app
-  }
-
-  if earlier is some(found) {
-    app.handover = :leaves(found.continued_on(plan.date).generators)
-  }
-
-  app.earlier_plan = earlier
-  app
-}
-
-fn begin(folder: Path, date: time.Date) -> App {
-  claim if succeeds {
-    load_latest_before(_, date) returned _ and every load_latest_before(_, _) returned found {
-      if found is some(earlier) {
+    every load_plan(_, _) returned saved {
+      if saved is some(plan) {
+        result.draft.plan == plan
+      } else if result.earlier is :found(earlier) {
         result.draft.plan == earlier.continued_on(date)
       } else {
-        result.draft.plan.generators.is_empty()
+        result.earlier is :no_plan and result.draft.plan.generators.is_empty()
       }
     }
   }
 
-  earlier = load_latest_before(folder, date) else {
-    notice = "This is the first plan. Press g to say how much the grid can supply."
-    return App { ..App(Plan(date)), is_new: true, notice }
+  claim if succeeds {
+    every load_latest_before(_, _) returned latest {
+      if latest is some(plan) {
+        result.earlier == :found(plan) and has_distinct_names(plan.generators)
+      } else {
+        result.earlier is :no_plan
+      }
+    }
   }
 
-  plan = earlier.continued_on(date)
-  var notice = "Carried over from {wording.day(earlier.date)}."
-  if time.days_between(earlier.date, date) > 1 {
-    notice.add(" Check that nothing has switched since.")
+  claim if succeeds and load_latest_before failed _ { result.earlier is :unreadable(_) }
+
+  saved = load_plan(folder, date)
+  earlier = neighbor(load_latest_before(folder, date)) catch e {
+    // A new day can't be begun without the earlier plan, but a saved one can still be opened.
+    if saved is none { fail e }
+    :unreadable("{e}")
   }
 
-  App {
-    ..App(plan),
-    is_new: true,
-    handover: :leaves(plan.generators),
-    earlier_plan: earlier,
-    notice,
-  }
+  exported = load_instructions(folder, date)
+  next = neighbor(load_first_after(folder, date)) catch e { :unreadable("{e}") }
+
+  is_new = saved is none
+  var notice = if is_new { new_day_text(date, earlier) } else { "" }
+  if next is :unreadable(reason) { notice = "The next plan wasn't checked: {reason}. {notice}" }
+  App { ..App(saved else new_plan(date, earlier)), is_new, exported, earlier, next, notice }
+}
+
+fn neighbor(take loaded: Plan?) -> Neighbor {
+  if take loaded is some(plan) { :found(plan) } else { :no_plan }
+}
+
+fn new_plan(date: time.Date, earlier: Neighbor) -> Plan {
+  if earlier is :found(plan) { plan.continued_on(date) } else { Plan(date) }
+}
+
+fn new_day_text(date: time.Date, earlier: Neighbor) -> Text {
+  :found(plan) =
+    earlier else return "This is the first plan. Press g to say how much the grid can supply."
+
+  var text = "Carried over from {wording.day(plan.date)}."
+  if time.days_between(plan.date, date) > 1 { text.add(" Check that nothing has switched since.") }
+  text
 }

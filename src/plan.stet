@@ -2,8 +2,8 @@
 import arrays
 import json { Json }
 import time
-import ./amounts { Hour, Kw, Price, hours_in_day, max_hours }
-import ./generator { Carried, Generator, Mark, is_in_state, keeps_minimums, no_marks }
+import ./amounts { Kw, Price, hours_in_day }
+import ./generator { Generator, Mark, is_carried_from, no_marks }
 import ./naming { Roster, has_distinct_names, has_same_name }
 import ./stretch { Stretch, stretches_of }
 
@@ -72,23 +72,7 @@ pub fn Plan.copy_schedule(edit self, earlier: Plan) -> Int {
   refused
 }
 
-// Whether a generator is in a state in an hour of a later day. `earlier` has the last hours that
-// were planned before that day, `days` earlier, and `hour` is below 0 for all that came before it.
-spec fn was_in_state(earlier: Generator, days: Int, hour: Int, is_on: Bool) -> Bool {
-  is_in_state(earlier, min(days * hours_in_day + hour, hours_in_day - 1), is_on)
-}
-
-// Whether `carried` is the state that `earlier` is left in, and all the hours that it has been in
-// it.
-pub spec fn is_carried_from(carried: Carried, earlier: Generator, days: Int) -> Bool {
-  carried.is_on == earlier.is_on[hours_in_day - 1]
-    and every hour in -carried.hours..0 { was_in_state(earlier, days, hour, carried.is_on) }
-    and (carried.hours == max_hours
-      or not was_in_state(earlier, days, -carried.hours - 1, carried.is_on))
-}
-
-// Begins a later day's plan, in which every generator stays as this plan leaves it. It's taken to
-// have stayed so through any days between, since they had no instructions.
+// Begins a later day's plan, in which every generator stays as this plan leaves it.
 pub fn Plan.continued_on(self, date: time.Date) -> Plan {
   require date > @date
   claim result.date == date and result.grid_limit_kw == @grid_limit_kw
@@ -116,32 +100,13 @@ pub fn Plan.continued_on(self, date: time.Date) -> Plan {
     }
   }
 
-  hours_between = (time.days_between(@date, date) - 1) * hours_in_day
+  days = time.days_between(@date, date)
   generators = @generators.map(generator => {
-    var carried = generator.carried_forward()
-    carried.hours = min(carried.hours + hours_between, max_hours)
-    is_out = generator.marks[hours_in_day - 1] is :out_of_service
+    carried = generator.carried_forward(days)
+    is_out = generator.ends_out_of_service()
     marks = if is_out { [Mark.out_of_service; hours_in_day] } else { no_marks }
     Generator { ..generator, carried, is_on: [carried.is_on; hours_in_day], marks }
   })
 
   Plan { ..Plan(date), grid_limit_kw: @grid_limit_kw, generators }
-}
-
-// However the later day is then planned, its switches are judged as if the days were one: none is
-// let through before its minimum time is really up, and none is refused once it is.
-pub proof fn minimums_span_days(earlier: Generator, days: Int, later: Generator, hour: Hour) {
-  require days >= 1 and is_carried_from(later.carried, earlier, days)
-
-  spec was_on = later.was_on_before(hour)
-  spec needed = if was_on { later.min_hours_on } else { later.min_hours_off }
-  claim if later.is_on[hour] != was_on {
-    keeps_minimums(later, hour) == every past in hour - needed..hour {
-      if past >= 0 {
-        later.is_on[past] == was_on
-      } else {
-        was_in_state(earlier, days, past, was_on)
-      }
-    }
-  }
 }

@@ -1,3 +1,4 @@
+import ./amounts { max_hours }
 import ./generator { Carried }
 import ./samples { campus, diesel, engine, friday, marks }
 

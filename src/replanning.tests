@@ -2,7 +2,7 @@
 import ./desk { Desk }
 import ./generator { Carried, Generator }
 import ./keys { escape }
-import ./samples { busy_day, campus, diesel, engine, thursday }
+import ./samples { busy_day, campus, diesel, engine, thursday, thursday_leaving }
 
 test "s works on any screen, as one step, and counts an hour's problems once" {
   var desk = Desk(busy_day())
@@ -40,7 +40,7 @@ test "s does nothing behind the help or a form" {
 
 test "y works on any screen, and one u brings back the whole plan" {
   var desk = Desk(campus([engine("#X"), diesel("R")]))
-  desk.app.earlier_plan = thursday([diesel(""), engine("#####")])
+  desk.app.earlier = :found(thursday([diesel(""), engine("#####")]))
   screen = desk.press("{each(1..=4)}y")
   expect screen.lines().last_items(4)[..3] == [
     "Repeated the schedule of Thu 2027-01-07. Press u to undo.",
@@ -56,7 +56,7 @@ test "y works on any screen, and one u brings back the whole plan" {
 test "a y that changes nothing leaves nothing to undo, and keeps what there is to redo" {
   generators: List<Generator> = each([], [diesel("#")], [engine("R##")])
   var desk = Desk(campus(generators))
-  desk.app.earlier_plan = thursday([engine("###")])
+  desk.app.earlier = :found(thursday([engine("###")]))
   screen = desk.press("g5\ruy")
   expect screen.contains("Nothing changed by repeating") and not screen.contains("marks")
   expect desk.press("u").contains("There's nothing to undo.")
@@ -65,7 +65,7 @@ test "a y that changes nothing leaves nothing to undo, and keeps what there is t
 
 test "y does nothing behind the help or a form" {
   var desk = Desk(busy_day())
-  desk.app.earlier_plan = thursday([engine("")])
+  desk.app.earlier = :found(thursday([engine("")]))
   expect desk.press("?y").contains("repeat the earlier plan's schedule")
   _ = desk.press("{escape}ey")
   expect desk.app.draft.revision == 0
@@ -75,7 +75,8 @@ test "carried hours are compared by name, whatever the order or the capitals" {
   left_on = Carried { is_on: true, hours: 1 }
   spare = Generator { ..diesel(""), name: "Spare" }
   var desk = Desk(campus([spare, diesel(""), engine("")]))
-  desk.app.handover = :leaves([Generator { ..engine("", left_on), name: "ENGINE" }, diesel("")])
+  desk.app.earlier =
+    :found(thursday_leaving([Generator { ..engine("", left_on), name: "ENGINE" }, diesel("")]))
   expect desk.press("").contains("The earlier plan leaves Engine on 1 h.")
   expect not desk.press("c").contains("The earlier plan")
   expect desk.app.draft.plan == campus([spare, diesel(""), engine("", left_on)])

@@ -77,5 +77,19 @@ pub fn thursday(generators: [Generator]) -> Plan {
   Plan { ..campus(generators), date: time.Date { ..friday, day: 7 } }
 }
 
+// A plan that hands each generator over to Friday as its `carried` says.
+pub fn thursday_leaving(generators: [Generator]) -> Plan {
+  thursday(generators.map(generator => {
+    left = generator.carried
+    var is_on = [left.is_on; hours_in_day]
+    for hour in 0..hours_in_day - left.hours { is_on[hour] = not left.is_on }
+    Generator {
+      ..generator,
+      is_on,
+      carried: Carried { ..left, hours: max(left.hours - hours_in_day, 0) },
+    }
+  }))
+}
+
 pub const example_plan: [u8] = embed "../example/2027-01-08.json"
 pub const example_forecast: [u8] = embed "../example/forecast.csv"

@@ -6,7 +6,7 @@ import ./generator { Carried, Generator }
 import ./keys { down }
 import ./plan { Forecast, Plan }
 import ./reading { hours_in }
-import ./samples { campus, diesel, engine }
+import ./samples { campus, diesel, engine, thursday_leaving }
 
 // Reads back the hours that a text's warning of no demand names.
 fn hours_said_to_lack_demand(text: Str) -> List<Int> {
@@ -32,7 +32,8 @@ test "the page and every screen name just the hours with no demand, whatever els
   var desk = Desk(plan)
   if has_other_doubts {
     left_on = engine("", Carried { is_on: true, hours: 1 })
-    desk.app.handover = :leaves(List.filled_by(4, i => Generator { ..left_on, name: "Unit {i}" }))
+    desk.app.earlier =
+      :found(thursday_leaving(List.filled_by(4, i => Generator { ..left_on, name: "Unit {i}" })))
   }
 
   page = desk.app.instructions()
@@ -50,18 +51,18 @@ test "the page and every screen name just the hours with no demand, whatever els
 
 test "hours that were typed on purpose don't hide a later generator's warning" {
   var desk = Desk(campus([engine(""), diesel("")]))
-  desk.app.handover = :leaves([
+  desk.app.earlier = :found(thursday_leaving([
     engine("", Carried { is_on: false, hours: 11 }),
     Generator { ..diesel(""), carried: Carried { is_on: true, hours: 1 } },
-  ])
+  ]))
   expect desk.press("").contains("The earlier plan leaves Diesel on 1 h.")
 }
 
 test "a long list of doubts is counted, and leaves room for the chart" {
   var desk = Desk(campus([]))
   left_on = engine("", Carried { is_on: true, hours: 1 })
-  desk.app.handover =
-    :leaves(List.filled_by(40, i => Generator { ..left_on, name: "Unit {i + 1}" }))
+  desk.app.earlier =
+    :found(thursday_leaving(List.filled_by(40, i => Generator { ..left_on, name: "Unit {i + 1}" })))
   screen = desk.press("")
   expect screen.contains("leaves Unit 3 on") and screen.contains("list 37 more to check.")
   expect screen.contains("Covers any one loss")
