@@ -1,15 +1,13 @@
 // The state of the interface, and what the user can do to it. It knows nothing about the screen.
 import time
-import ./amounts { Hour, Money, hours_in_day }
+import ./amounts { Hour, hours_in_day }
 import ./draft { Draft }
 import ./form { Form, Refusal, Subject }
-import ./generator { Carried, Generator, Mark, is_carried_from }
+import ./generator { Generator, Mark }
 import ./handover { Doubt, Handover, Neighbor }
 import ./instructions { check_lines, write_instructions }
-import ./naming { has_distinct_names, has_same_name }
-import ./plan { Forecast, Plan, has_copied_hours }
-import ./suggestion { differs_only_in_schedule, suggest }
-import ./switching { TooSoon, keeps_all_minimums }
+import ./plan { Plan }
+import ./switching { TooSoon }
 import ./wording
 
 pub type Tab = plan | hours | generators | instructions
@@ -140,131 +138,6 @@ fn App.refuse_marked(edit self, hour: Hour) {
   }
 
   @notice = "{generator.name} is marked {meaning} at {wording.clock(hour)}. Press {key} there to clear that."
-}
-
-pub fn App.take_suggestion(edit self) {
-  claim differs_only_in_schedule(@draft.plan, old @draft.plan)
-  claim @draft.plan == old @draft.plan or keeps_all_minimums(@draft.plan)
-
-  found = suggest(@draft.plan) catch reason {
-    @notice = "No suggestion: {wording.no_suggestion(@draft.plan, reason)}"
-    return
-  }
-
-  outcome = wording.suggested(found.plan != @draft.plan, found.is_best)
-  cost_before = @draft.sheet.cost().total()
-  @draft.change(plan => plan = found.plan)
-  prove @draft.plan == found.plan
-  @notice = "{outcome}\n{@costs_and_problems(cost_before)}"
-}
-
-// The copy may break a minimum time, as a toggle may.
-pub fn App.repeat_earlier_schedule(edit self) uses nothing {
-  spec before = old @draft.plan
-  claim @earlier == old @earlier and differs_only_in_schedule(@draft.plan, before)
-  claim if @earlier is not :found(_) { @draft.plan == before }
-  claim if @earlier is :found(source) and has_distinct_names(source.generators) {
-    every i, generator in @draft.plan.generators {
-      has_copied_hours(generator, before.generators[i], source)
-    }
-  }
-
-  // A generator that someone may be working on is never run, nor a test run dropped.
-  claim every i, generator in before.generators {
-    every hour, mark in generator.marks {
-      if mark is not :unmarked { @draft.plan.generators[i].is_on[hour] == (mark is :must_run) }
-    }
-  }
-
-  // It's one step to undo, or none.
-  claim if @draft.plan == before { identical(@draft, old @draft) } else { @draft.undoes_to(before) }
-
-  :found(earlier) = @earlier else {
-    @notice = if @earlier is :no_plan {
-      "Nothing changed. There's no earlier plan."
-    } else {
-      "Nothing changed. The earlier plan can't be read."
-    }
-
-    return
-  }
-
-  (revision_before, cost_before) = (@draft.revision, @draft.sheet.cost().total())
-  var refused = 0
-  @draft.change(plan => refused = plan.copy_schedule(earlier))
-  outcome = wording.repeated(earlier.date, @draft.revision != revision_before)
-  @notice = "{outcome}\n{@costs_and_problems(cost_before)}"
-  if refused > 0 { @notice.add("\n{wording.marks_kept(refused)}") }
-}
-
-// A saved plan's forecast may have been corrected by hand, so replacing it is never silent.
-pub fn App.replace_forecast(edit self, forecast: [Forecast; hours_in_day]) {
-  spec before = old @draft.plan
-  claim @draft.plan == Plan { ..before, forecast }
-  claim if @draft.plan != before { @draft.undoes_to(before) }
-
-  var changed = 0
-  for hour, figures in forecast {
-    if figures != @draft.plan.forecast[hour] { changed += 1 }
-  }
-
-  @draft.change(plan => plan.forecast = forecast)
-  if changed > 0 and not @is_new { @notice = "{wording.forecast_replaced(changed)}\n{@notice}" }
-}
-
-fn App.costs_and_problems(self, cost_before: Money) -> Text {
-  after = wording.money(@draft.sheet.cost().total())
-  left = wording.hours_with_problems(@draft.sheet.problems(@draft.plan))
-  "Cost {wording.money(cost_before)} before, {after} after. {left}"
-}
-
-pub fn App.carry_over_again(edit self) {
-  spec before = old @draft.plan
-  claim @draft.plan == Plan { ..before, generators: @draft.plan.generators }
-  claim @draft.plan.generators.size == before.generators.size
-  claim every i, generator in @draft.plan.generators {
-    generator == Generator { ..before.generators[i], carried: generator.carried }
-  }
-
-  // A generator that the earlier plan has gets its hours, and any other keeps what was typed.
-  claim if @earlier is :found(source) and has_distinct_names(source.generators) {
-    days = time.days_between(source.date, before.date)
-    every i, generator in before.generators {
-      every earlier in source.generators {
-        if has_same_name(earlier, generator) {
-          is_carried_from(@draft.plan.generators[i].carried, earlier, days)
-        }
-      }
-    }
-  }
-
-  claim every i, generator in before.generators {
-    @draft.plan.generators[i].carried == generator.carried
-      or (@earlier is :found(source)
-        and any earlier in source.generators { has_same_name(earlier, generator) })
-  }
-
-  differences = match @earlier {
-    :found(earlier) => Handover { from: earlier, to: @draft.plan }.differences()
-    :no_plan | :unreadable(_) => []
-  }
-
-  @draft.change(plan => set_carried(edit plan.generators, differences))
-  @notice = "Carried over {differences.size.with_noun("generator", "generators")} again."
-}
-
-fn set_carried(edit generators: List<Generator>, changes: [(Size, Carried)]) {
-  claim generators.size == (old generators).size
-  claim every i, generator in generators {
-    generator == Generator { ..(old generators)[i], carried: generator.carried }
-  }
-
-  claim every i, generator in generators {
-    changes.has((i, generator.carried))
-      or (generator == (old generators)[i] and every change in changes { change.0 != i })
-  }
-
-  for (i, carried) in changes { generators[i].carried = carried }
 }
 
 pub fn App.open_form(edit self, subject: Subject) { @form = Form(subject, @draft.plan) }

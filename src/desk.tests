@@ -2,6 +2,7 @@
 import extra/term_ui as ui
 import ./app { App }
 import ./plan { Plan }
+import ./replanning { take_suggestion }
 import ./view
 
 pub data Desk { app: App, session: ui.Session }
@@ -17,7 +18,7 @@ pub fn Desk.press(edit self, keys: Str) -> Text {
   @session.send_keys(keys, uses_alt: false)
   @session
     .render((edit provider) => with ui.View = edit provider {
-      if view.show(edit @app) is :suggestion { @app.take_suggestion() }
+      if view.show(edit @app) is :suggestion { take_suggestion(edit @app) }
     })
     .text()
 }

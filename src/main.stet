@@ -13,6 +13,7 @@ import ./app { App }
 import ./folder { lock_folder, plan_text }
 import ./forecast_csv { read_forecast }
 import ./opening { open_day }
+import ./replanning { replace_forecast }
 import ./saving { autosave, export, reread_export, save_and_suggest, save_changes }
 import ./versions { OwnVersions, Versions }
 import ./view
@@ -85,7 +86,7 @@ fn prepare(options: Options) -> App {
       fail BadForecast { reason: "{e}" }
     }
 
-    app.replace_forecast(forecast)
+    replace_forecast(edit app, forecast)
   }
 
   app

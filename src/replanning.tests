@@ -1,6 +1,4 @@
-// The keys that change the whole day at once: s, y and c.
 import ./desk { Desk }
-import ./generator { Carried, Generator }
 import ./keys { escape }
 import ./samples { busy_day, campus, diesel, engine, thursday, thursday_leaving }
 

@@ -2,6 +2,7 @@
 import extra/term_ui as ui
 import ./app { App }
 import ./folder { instructions_name, load_instructions, save_instructions, save_plan }
+import ./replanning { take_suggestion }
 import ./switching { TooSoon, keeps_all_minimums }
 
 const save_delay = 50ms
@@ -36,7 +37,7 @@ fn try_to_save(folder: Path, edit app: App) {
 // The search holds up autosave's timer, so a change that's waiting for that is saved first.
 pub fn save_and_suggest(folder: Path, edit app: App) {
   try_to_save(folder, edit app)
-  app.take_suggestion()
+  take_suggestion(edit app)
 }
 
 // The plan is saved first, even if it's unchanged, since the next day is carried over from it.

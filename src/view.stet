@@ -7,6 +7,7 @@ import ./form_view { show_form }
 import ./handover { Doubt }
 import ./help { show_help }
 import ./plan_view { show_plan }
+import ./replanning { carry_over_again, repeat_earlier_schedule }
 import ./switching { TooSoon }
 import ./tables { show_generators, show_hours }
 import ./wording
@@ -151,8 +152,8 @@ fn common_keys(edit app: App) {
   if ui.is_pressed(:tab) { app.tab = Tab.all[(Int(app.tab) + 1) % Tab.all.size] }
   if is_typed('a') { app.open_form(:new_generator) }
   if is_typed('g') { app.open_form(:grid) }
-  if is_typed('c') { app.carry_over_again() }
-  if is_typed('y') { app.repeat_earlier_schedule() }
+  if is_typed('c') { carry_over_again(edit app) }
+  if is_typed('y') { repeat_earlier_schedule(edit app) }
   if is_typed('u') { app.undo() }
   if is_typed('U') { app.redo() }
   if is_typed('?') { app.shows_help = true }

@@ -7,7 +7,6 @@ import ./generator { Carried, Generator }
 import ./plan { Plan }
 import ./sheet { Problem, Sheet }
 import ./stretch { Stretch }
-import ./suggestion { NoSuggestion, max_generators }
 
 pub const clock_change = "The clocks change on this day, but it's planned as 24 hours."
 
@@ -86,44 +85,7 @@ pub fn problem_text(plan: Plan, sheet: Sheet, problem: Problem) -> Text {
   }
 }
 
-pub table suggested(has_changed: Bool, is_best: Bool) -> Str {
-  true  | true  => "Suggested the best schedule. Press u to undo."
-  true  | false => "Suggested a schedule, but there may be a better one. Press u to undo."
-  false | true  => "Nothing changed. This is already the best schedule."
-  false | false => "Nothing changed. No better schedule was found, but there may be a better one."
-}
-
-pub fn repeated(from: time.Date, has_changed: Bool) -> Text {
-  if has_changed {
-    "Repeated the schedule of {day(from)}. Press u to undo."
-  } else {
-    "Nothing changed by repeating the schedule of {day(from)}."
-  }
-}
-
-pub fn marks_kept(hours: Int) -> Text {
-  "{hours.with_noun("hour wasn't", "hours weren't")} copied, because of this day's marks."
-}
-
 pub fn forecast_replaced(hours: Int) -> Text {
   them = if hours == 1 { "it" } else { "them" }
   "{hours.with_noun("hour", "hours")} changed with the new forecast. Press u to bring {them} back."
-}
-
-pub fn hours_with_problems(problems: [Problem]) -> Text {
-  match Set.of(problems.map(problem => problem.hour)).size {
-    0 => "No hours have problems."
-    1 => "1 hour still has problems."
-    count => "{count} hours still have problems."
-  }
-}
-
-pub fn no_suggestion(plan: Plan, reason: NoSuggestion) -> Text {
-  match reason {
-    :no_generators => "there are no generators."
-    :too_many_generators => "there are more than {max_generators} generators."
-    :no_demand => "there's no demand in any hour."
-    :impossible(row) =>
-      "{plan.generators[row].name} can't keep both its marks and its minimum times."
-  }
 }
