@@ -2,8 +2,7 @@
 import time
 import ./amounts { Hour, hours_in_day }
 import ./draft { Draft }
-import ./form { Form, Refusal, Subject }
-import ./generator { Generator, Mark }
+import ./form { Form }
 import ./handover { Doubt, Handover, Neighbor }
 import ./instructions { check_lines, write_instructions }
 import ./plan { Plan }
@@ -97,79 +96,7 @@ pub fn App.go_to_next_problem(edit self) {
 
 pub fn App.has_generators(self) -> Bool { not @draft.plan.generators.is_empty() }
 
-// A toggle that breaks a minimum time is allowed, since a run is built up an hour at a time.
-pub fn App.toggle(edit self) {
-  if not @has_generators() { return }
-  generator = @draft.plan.generators[@row]
-  if generator.marks[@hour] is not :unmarked { return @refuse_marked(@hour) }
-  @set_hour(:unmarked, not generator.is_on[@hour])
-}
-
-// A mark may break a minimum time too.
-pub fn App.toggle_mark(edit self, mark: Mark) {
-  if not @has_generators() { return }
-  (row, hour) = (@row, @hour)
-  @draft.change(plan => plan.generators[row].toggle_mark(hour, mark))
-}
-
-// Moves to the hour before or after, and gives it the state and the mark of the one that the cursor
-// left.
-pub fn App.extend(edit self, hours: Int) {
-  if not @has_generators() { return }
-  Generator { is_on, marks, .. } = @draft.plan.generators[@row]
-  from = @hour
-  to = Hour.of(from + hours) else return
-  if marks[to] is not :unmarked and marks[to] != marks[from] { return @refuse_marked(to) }
-  @hour = to
-  @set_hour(marks[from], is_on[from])
-}
-
-fn App.set_hour(edit self, mark: Mark, is_on: Bool) {
-  (row, hour) = (@row, @hour)
-  @draft.change(plan => plan.generators[row].set_hour(hour, mark, is_on))
-}
-
-fn App.refuse_marked(edit self, hour: Hour) {
-  generator = @draft.plan.generators[@row]
-  (meaning, key) = if generator.marks[hour] is :must_run {
-    ("must-run", "r")
-  } else {
-    ("out of service", "o")
-  }
-
-  @notice = "{generator.name} is marked {meaning} at {wording.clock(hour)}. Press {key} there to clear that."
-}
-
-pub fn App.open_form(edit self, subject: Subject) { @form = Form(subject, @draft.plan) }
-
-pub fn App.edit_generator(edit self) {
-  if @has_generators() { @open_form(:generator(@row)) }
-}
-
-// The form stays open if it's refused.
-pub fn App.submit_form(edit self) {
-  var form = @form.take() else return
-  @draft.change(plan => form.apply(edit plan)) catch Refusal(refusal) {
-    form.refusal = refusal
-    @form = form
-    return
-  }
-
-  if form.subject is :new_generator { @row = @draft.plan.generators.size - 1 }
-
-  // In the table of hours, a day's forecast is typed from top to bottom.
-  if form.subject is :forecast(_) and @tab is :hours { @move_cursor(hours: 1) }
-}
-
-pub fn App.remove_generator(edit self) {
-  if not @has_generators() { return }
-  row = @row
-  @notice = "Removed {@draft.plan.generators[row].name}. Press u to undo."
-  @draft.change(plan => _ = plan.generators.remove(row))
-  @keep_cursor_on_plan()
-}
-
-fn App.keep_cursor_on_plan(edit self) { @move_cursor(rows: 0) }
+pub fn App.keep_cursor_on_plan(edit self) { @move_cursor(rows: 0) }
 
 pub fn App.undo(edit self) {
   claim every plan: Plan {

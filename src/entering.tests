@@ -1,4 +1,3 @@
-// Typing figures into forms, and removing a generator.
 import ./desk { Desk }
 import ./generator { Generator }
 import ./keys { down, escape }

@@ -2,6 +2,7 @@
 import extra/term_ui as ui
 import extra/tui { Style }
 import ./app { App }
+import ./entering { submit_form }
 import ./form { Entry, Subject }
 import ./shortening { shorten }
 import ./wording
@@ -15,7 +16,7 @@ pub fn show_form(edit app: App) {
   heading = title(app, subject)
   ui.dialog("form {heading}", heading, width: :fixed(dialog_width), () => {
     if form_fields(edit app) {
-      app.submit_form()
+      submit_form(edit app)
       if app.form?.refusal is some(refusal) { ui.focus(refusal.field.name) }
     }
 

@@ -1,4 +1,3 @@
-// The keys that turn an hour on or off, or mark it.
 import ./desk { Desk }
 import ./generator { Generator }
 import ./keys { end, shift_right }

@@ -3,6 +3,7 @@ import extra/term_ui as ui
 import extra/tui { Key, Mods, Style }
 import ./amounts { hours_in_day }
 import ./app { App, Tab }
+import ./entering { edit_generator, open_form, remove_generator }
 import ./form_view { show_form }
 import ./handover { Doubt }
 import ./help { show_help }
@@ -10,6 +11,7 @@ import ./plan_view { show_plan }
 import ./replanning { carry_over_again, repeat_earlier_schedule }
 import ./switching { TooSoon }
 import ./tables { show_generators, show_hours }
+import ./toggling { extend, toggle, toggle_mark }
 import ./wording
 
 table tab_title(tab: Tab) -> Str {
@@ -150,8 +152,8 @@ fn common_keys(edit app: App) {
   }
 
   if ui.is_pressed(:tab) { app.tab = Tab.all[(Int(app.tab) + 1) % Tab.all.size] }
-  if is_typed('a') { app.open_form(:new_generator) }
-  if is_typed('g') { app.open_form(:grid) }
+  if is_typed('a') { open_form(edit app, :new_generator) }
+  if is_typed('g') { open_form(edit app, :grid) }
   if is_typed('c') { carry_over_again(edit app) }
   if is_typed('y') { repeat_earlier_schedule(edit app) }
   if is_typed('u') { app.undo() }
@@ -167,24 +169,24 @@ fn plan_keys(edit app: App) {
   if ui.is_pressed(:home) { app.hour = 0 }
   if ui.is_pressed(:end) { app.hour = hours_in_day - 1 }
   if is_typed('n') { app.go_to_next_problem() }
-  if is_typed(' ') { app.toggle() }
-  if is_typed('o') { app.toggle_mark(:out_of_service) }
-  if is_typed('r') { app.toggle_mark(:must_run) }
-  if is_either(:left, 'H', mods: :shift) { app.extend(-1) }
-  if is_either(:right, 'L', mods: :shift) { app.extend(1) }
-  if is_typed('f') { app.open_form(:forecast(app.hour)) }
+  if is_typed(' ') { toggle(edit app) }
+  if is_typed('o') { toggle_mark(edit app, :out_of_service) }
+  if is_typed('r') { toggle_mark(edit app, :must_run) }
+  if is_either(:left, 'H', mods: :shift) { extend(edit app, -1) }
+  if is_either(:right, 'L', mods: :shift) { extend(edit app, 1) }
+  if is_typed('f') { open_form(edit app, :forecast(app.hour)) }
 }
 
 fn hour_keys(edit app: App) {
   if is_typed('k') { app.move_cursor(hours: -1) }
   if is_typed('j') { app.move_cursor(hours: 1) }
   if is_typed('n') { app.go_to_next_problem() }
-  if is_either(:enter, 'f') { app.open_form(:forecast(app.hour)) }
+  if is_either(:enter, 'f') { open_form(edit app, :forecast(app.hour)) }
 }
 
 fn generator_keys(edit app: App) {
   if is_either(:up, 'k') { app.move_cursor(rows: -1) }
   if is_either(:down, 'j') { app.move_cursor(rows: 1) }
-  if is_either(:enter, 'e') { app.edit_generator() }
-  if is_typed('d') { app.remove_generator() }
+  if is_either(:enter, 'e') { edit_generator(edit app) }
+  if is_typed('d') { remove_generator(edit app) }
 }
