@@ -6,6 +6,7 @@ import ./form { Form }
 import ./handover { Doubt, Handover, Neighbor }
 import ./instructions { check_lines, write_instructions }
 import ./plan { Plan }
+import ./saving { SaveState }
 import ./switching { TooSoon }
 import ./wording
 
@@ -14,9 +15,7 @@ pub type Tab = plan | hours | generators | instructions
 // `row` is the position of the selected generator, or 0 if there are none.
 pub data App {
   draft: Draft,
-  is_new: Bool = false,     // whether the day had no plan, and no save has been tried since
-  saved_revision: Int = 0,  // the draft's, as it was opened or last saved
-  save_problem: Text? = none,
+  saving: SaveState = SaveState(has_file: true),
   exported: Text? = none,  // what the file of instructions holds
   earlier: Neighbor = :no_plan,
   next: Neighbor = :no_plan,
@@ -30,10 +29,6 @@ pub data App {
 }
 
 pub fn App.new(take plan: Plan) -> App { App { draft: Draft(plan) } }
-
-// This doesn't compare plans. After a save has failed or panicked, the file may hold either
-// version, so a change needs saving even once it's undone.
-pub fn App.needs_saving(self) -> Bool { @draft.revision != @saved_revision }
 
 pub fn App.doubts(self) -> List<Doubt> {
   claim every reason: Text {
@@ -51,7 +46,7 @@ pub fn App.doubts(self) -> List<Doubt> {
 // with the operators.
 pub fn App.upset_day(self) -> time.Date? {
   // A first plan that's only been looked at isn't kept, so the next day has nothing to fit.
-  if @is_new and @earlier is :no_plan { return none }
+  if @earlier is :no_plan and not @saving.may_have_file { return none }
   :found(next) = @next else return none
   handover = Handover { from: @draft.plan, to: next }
   if handover.doubts().is_empty() { none } else { next.date }

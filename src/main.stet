@@ -10,11 +10,12 @@ import time
 import zone
 import extra/term_ui as ui
 import ./app { App }
+import ./exporting { export, reread_export }
 import ./folder { lock_folder, plan_text }
 import ./forecast_csv { read_forecast }
 import ./opening { open_day }
-import ./replanning { replace_forecast }
-import ./saving { autosave, export, reread_export, save_and_suggest, save_changes }
+import ./replanning { replace_forecast, take_suggestion }
+import ./saving { SaveState }
 import ./versions { OwnVersions, Versions }
 import ./view
 import ./wording
@@ -50,20 +51,26 @@ const screen_options = ui.Options { uses_mouse: false, uses_alt: false }
 // Takes over the terminal, runs the view until it ends, and then puts the terminal back.
 fn run_on_screen(folder: Path, edit app: App) -> ui.Ending {
   (ending, received) = terminal.full_screen(time_to_stop, screen => with ScreenIo = screen.io() {
-    ui.run(edit app, screen_options, (edit draft, edit provider) => with ui.View = edit provider {
-      match view.show(edit draft) {
+    ui.run(edit app, screen_options, (edit shown, edit provider) => with ui.View = edit provider {
+      match view.show(edit shown) {
         :nothing => {}
-        :export => export(folder, edit draft)
-        :suggestion => save_and_suggest(folder, edit draft)
+        :export => export(folder, edit shown)
+        :suggestion => save_and_suggest(folder, edit shown)
       }
 
-      autosave(folder, edit draft)
+      shown.saving.autosave(folder, shown.draft)
     })
   })
 
   // If a signal stopped the program, it exits by that signal once main has returned.
   if received is some(signal) { Signals.exit_with_signal(signal) }
   ending
+}
+
+// The search holds up autosave's timer, so a change that's waiting for that is saved first.
+fn save_and_suggest(folder: Path, edit app: App) {
+  app.saving.try_to_save(folder, app.draft)
+  take_suggestion(edit app)
 }
 
 fn tomorrow(local: zone.Zone) -> time.Date {
@@ -113,7 +120,7 @@ fn plan_day() -> u8 {
     return complain("can't use the terminal: {e}")
   }
 
-  save_changes(folder, edit app) catch e {
+  app.saving.save_changes(folder, app.draft) catch e {
     Console.print(plan_text(app.draft.plan))
     return complain("can't save the plan, so it's printed above: {e}")
   }
@@ -131,7 +138,7 @@ fn plan_day() -> u8 {
 
 fn main() -> u8 {
   // However the screen ends, there's a last try at saving.
-  claim after ui.run returned _ { save_changes called }
+  claim after ui.run returned _ { SaveState.save_changes called }
 
   with OwnVersions = Versions {} { plan_day() }
 }

@@ -5,6 +5,7 @@ import ./folder { load_first_after, load_instructions, load_latest_before, load_
 import ./handover { Neighbor }
 import ./naming { has_distinct_names }
 import ./plan { Plan }
+import ./saving { SaveState }
 import ./wording
 
 pub fn open_day(folder: Path, date: time.Date) -> App {
@@ -52,7 +53,14 @@ pub fn open_day(folder: Path, date: time.Date) -> App {
   is_new = saved is none
   var notice = if is_new { new_day_text(date, earlier) } else { "" }
   if next is :unreadable(reason) { notice = "The next plan wasn't checked: {reason}. {notice}" }
-  App { ..App(saved else new_plan(date, earlier)), is_new, exported, earlier, next, notice }
+  App {
+    ..App(saved else new_plan(date, earlier)),
+    saving: SaveState(has_file: not is_new),
+    exported,
+    earlier,
+    next,
+    notice,
+  }
 }
 
 fn neighbor(take loaded: Plan?) -> Neighbor {

@@ -178,7 +178,7 @@ pub fn replace_forecast(edit app: App, forecast: [Forecast; hours_in_day]) {
   }
 
   app.draft.change(plan => plan.forecast = forecast)
-  if changed > 0 and not app.is_new {
+  if changed > 0 and app.saving.may_have_file {
     app.notice = "{wording.forecast_replaced(changed)}\n{app.notice}"
   }
 }

@@ -89,7 +89,7 @@ fn title_bar(app: App) {
 }
 
 fn status_line(app: App) {
-  if app.save_problem is some(problem) {
+  if app.saving.problem is some(problem) {
     ui.text("Not saved: {problem}", style: Style { color: :red, bold: true })
   }
 
