@@ -1,14 +1,11 @@
-// The state of the interface, and what the user can do to it. It knows nothing about the screen.
-import time
+// The state of the interface, with its cursor, undo and redo. It knows nothing about the screen.
 import ./amounts { Hour, hours_in_day }
 import ./draft { Draft }
 import ./form { Form }
-import ./handover { Doubt, Handover, Neighbor }
-import ./instructions { check_lines, write_instructions }
+import ./handover { Neighbor }
 import ./plan { Plan }
 import ./saving { SaveState }
 import ./switching { TooSoon }
-import ./wording
 
 pub type Tab = plan | hours | generators | instructions
 
@@ -29,43 +26,6 @@ pub data App {
 }
 
 pub fn App.new(take plan: Plan) -> App { App { draft: Draft(plan) } }
-
-pub fn App.doubts(self) -> List<Doubt> {
-  claim every reason: Text {
-    result.has(:unchecked(reason)) == (@earlier == :unreadable(reason))
-  }
-
-  match @earlier {
-    :no_plan => []
-    :unreadable(reason) => [:unchecked(reason)]
-    :found(earlier) => Handover { from: earlier, to: @draft.plan }.doubts()
-  }
-}
-
-// The date of the next plan, if that doesn't begin as this one now ends. Its page may already be
-// with the operators.
-pub fn App.upset_day(self) -> time.Date? {
-  // A first plan that's only been looked at isn't kept, so the next day has nothing to fit.
-  if @earlier is :no_plan and not @saving.may_have_file { return none }
-  :found(next) = @next else return none
-  handover = Handover { from: @draft.plan, to: next }
-  if handover.doubts().is_empty() { none } else { next.date }
-}
-
-pub fn App.checks(self) -> List<Text> { check_lines(@draft.plan, @has_clock_change, @doubts()) }
-
-pub fn App.instructions(self) -> Text { write_instructions(@draft.plan, @draft.sheet, @checks()) }
-
-pub fn App.has_stale_export(self) -> Bool {
-  exported = @exported else return false
-  current = @instructions() catch TooSoon(_) { return true }
-  exported != current
-}
-
-pub fn App.explain(self, breach: TooSoon) -> Text {
-  generator = @draft.plan.generators[breach.generator]
-  "At {wording.clock(breach.hour)}, {wording.too_soon(generator, breach.hour)}"
-}
 
 pub fn App.go_to_breach(edit self, breach: TooSoon) {
   (@tab, @row, @hour) = (:plan, breach.generator, breach.hour)

@@ -13,8 +13,7 @@ pub type Neighbor = no_plan | unreadable(reason: Text) | found(plan: Plan)
 pub data Handover { from: read Plan, to: read Plan } where from.date < to.date
 
 // `row` is a generator's position in the later plan, and `left` is what the earlier one leaves.
-pub type Doubt =
-  | unchecked(reason: Text)
+pub type Mismatch =
   | differs(row: Size, left: Carried)
   | missing(name: Name, left: Carried)
   | out_of_service(name: Name)
@@ -110,8 +109,7 @@ fn Handover.never_started(self) -> List<Generator> {
 }
 
 // Every way in which the later plan doesn't begin as the earlier one ends.
-pub fn Handover.doubts(self) -> List<Doubt> {
-  claim every reason: Text { not result.has(:unchecked(reason)) }
+pub fn Handover.mismatches(self) -> List<Mismatch> {
   claim every row: Size, left: Carried {
     result.has(:differs(row, left)) == @differences().has((row, left))
   }
@@ -167,8 +165,8 @@ pub fn Handover.doubts(self) -> List<Doubt> {
     }
   }
 
-  @differences().map(((row, left)) => Doubt.differs(row, left))
-    + @missing().map(each => Doubt.missing(each.name, @left(each)))
-    + @run_despite_outage().map(each => Doubt.out_of_service(each.name))
-    + @never_started().map(each => Doubt.never_started(each.name))
+  @differences().map(((row, left)) => Mismatch.differs(row, left))
+    + @missing().map(each => Mismatch.missing(each.name, @left(each)))
+    + @run_despite_outage().map(each => Mismatch.out_of_service(each.name))
+    + @never_started().map(each => Mismatch.never_started(each.name))
 }

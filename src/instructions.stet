@@ -3,7 +3,6 @@ import unicode
 import ./amounts { hours_in_day }
 import ./balance { balance_hour }
 import ./generator { Generator }
-import ./handover { Doubt }
 import ./plan { Plan }
 import ./sheet { Sheet }
 import ./switching { Order, is_planned, keeps_all_minimums, orders }
@@ -36,37 +35,6 @@ pub fn write_instructions(plan: Plan, sheet: Sheet, checks: [Text]) -> Text {
   }
 
   page
-}
-
-// What the operators have to check before they switch anything.
-pub fn check_lines(plan: Plan, has_clock_change: Bool, doubts: [Doubt]) -> List<Text> {
-  // A forecast that was never finished can't pass for one with nothing to check.
-  claim if result.is_empty() {
-    every hour in plan.forecast { hour.demand_kw > 0 }
-  }
-
-  claim if wording.no_demand(plan) is some(warning) { result.has(warning) }
-
-  var lines = List<Text>()
-  if has_clock_change {
-    lines.push("{wording.clock_change} Check minimum times across the change.")
-  }
-
-  if wording.no_demand(plan) is some(warning) { lines.push(warning) }
-  lines + doubts.map(doubt => doubt_text(plan, doubt))
-}
-
-fn doubt_text(plan: Plan, doubt: Doubt) -> Text {
-  match doubt {
-    :unchecked(_) => "The hours carried over weren't checked, as the earlier plan couldn't be read."
-    :differs(row, left) => {
-      Generator { name, carried, .. } = plan.generators[row]
-      "{wording.left_as(name, left)}, but this page takes it as {wording.carried(carried)}."
-    }
-    :missing(name, left) => wording.missing(name, left)
-    :out_of_service(name) => wording.out_of_service(name)
-    :never_started(name) => wording.never_started(name)
-  }
 }
 
 // Whether a row of the page gives the operators this order. Its load is the one that the hour was

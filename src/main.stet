@@ -10,7 +10,7 @@ import time
 import zone
 import extra/term_ui as ui
 import ./app { App }
-import ./exporting { export, reread_export }
+import ./exporting { export, has_stale_export, reread_export }
 import ./folder { lock_folder, plan_text }
 import ./forecast_csv { read_forecast }
 import ./opening { open_day }
@@ -18,7 +18,7 @@ import ./replanning { replace_forecast, take_suggestion }
 import ./saving { SaveState }
 import ./versions { OwnVersions, Versions }
 import ./view
-import ./wording
+import ./warnings { next_plan_reminder, screen_text }
 
 // The operators' page is only written by an export, which is refused if a minimum time is broken.
 claim never uses folder.save_instructions except [export]
@@ -86,7 +86,9 @@ fn prepare(options: Options) -> App {
   date = options.date else tomorrow(local)
   var app = open_day(options.folder.path(), date)
   app.has_clock_change = has_clock_change(local, date)
-  if app.has_clock_change { app.notice = "{wording.clock_change} {app.notice}" }
+  if app.has_clock_change {
+    app.notice = "{screen_text(app.draft.plan, :clock_change)} {app.notice}"
+  }
 
   if options.forecast is some(file) {
     forecast = read_forecast(io.read_text(file.path())) catch e {
@@ -106,7 +108,7 @@ fn warn_of_stale_export(folder: Path, edit app: App) {
     return Log.line("dayplan: can't check the exported instructions: {e}")
   }
 
-  if app.has_stale_export() {
+  if has_stale_export(app) {
     Log.line("dayplan: the exported instructions are out of date")
   }
 }
@@ -126,8 +128,8 @@ fn plan_day() -> u8 {
   }
 
   warn_of_stale_export(folder, edit app)
-  if app.upset_day() is some(date) {
-    Log.line("dayplan: {system.unquoted_line(wording.upset_day(date))}")
+  if next_plan_reminder(app) is some(reminder) {
+    Log.line("dayplan: {system.unquoted_line(reminder)}")
   }
 
   match ending {

@@ -2,10 +2,12 @@
 import system { FakeDisk }
 import ./amounts { Hour, hours_in_day, max_hours }
 import ./desk { screen_of }
+import ./exporting { current_page }
 import ./folder { save_plan }
 import ./generator { Carried, Generator, Mark, no_marks }
 import ./samples { campus, friday }
 import ./versions { OwnVersions, Versions }
+import ./warnings { checks_for_page }
 
 with Fs, Disk, FileInfo, FileControl = FakeDisk.new(), OwnVersions = Versions {}
 
@@ -105,7 +107,7 @@ fn Unit.later_name(self, i: Size) -> Text {
   if @change is :renamed { "New {i}" } else { names[i] }
 }
 
-fn Unit.count_doubts(self, days: Days) -> Int {
+fn Unit.count_mismatches(self, days: Days) -> Int {
   [not @keeps_hours(days), @ignores_outage(days), @is_never_started(days)].count(is_due => is_due)
 }
 
@@ -134,7 +136,7 @@ test "the page names just the generators that it doesn't take as they were left"
   days: Days,
 ) {
   run_as_written()
-  page = open_day(".", save_both(units, days)).instructions()
+  page = current_page(open_day(".", save_both(units, days)))
   for i, unit in units {
     left = wording.carried(left_after(unit.on_friday(), days))
     expect page.contains("leaves {names[i]} {left},") == not unit.keeps_hours(days)
@@ -142,13 +144,13 @@ test "the page names just the generators that it doesn't take as they were left"
     expect page.contains("takes {unit.later_name(i)} as running") == unit.is_never_started(days)
   }
 
-  expect page.contains("earlier plan") == units.any(unit => unit.count_doubts(days) > 0)
+  expect page.contains("earlier plan") == units.any(unit => unit.count_mismatches(days) > 0)
 }
 
 test "every screen names them too, or counts them" (units: [Unit; 3], days: Days, tab: app.Tab) {
   run_as_written()
   shown = screen_of(App { ..open_day(".", save_both(units, days)), tab })
-  unlisted = units.sum(unit => unit.count_doubts(days)) - 3
+  unlisted = units.sum(unit => unit.count_mismatches(days)) - 3
   for i, unit in units {
     left = wording.carried(left_after(unit.on_friday(), days))
     expect shown.contains("leaves {names[i]} {left}") == not unit.keeps_hours(days)
@@ -173,12 +175,12 @@ test "the earlier day says so too, exactly when the two don't fit" (drawn: [Unit
     save_plan(".", Plan(time.Date { ..later, month: 2 }))  // It's only the next plan that counts.
     expect screen_of(open_day(".", friday))
         .contains("The plan for {wording.day(later)} doesn't begin")
-      == units.any(unit => unit.count_doubts(days) > 0)
+      == units.any(unit => unit.count_mismatches(days) > 0)
   }
 }
 
-test "with no earlier plan, nothing that's carried over is in doubt" (drawn: Generator) {
+test "with no earlier plan, nothing that's carried over has to be checked" (drawn: Generator) {
   run_as_written()
   save_plan(".", campus([drawn]))
-  expect open_day(".", friday).doubts().is_empty()
+  expect checks_for_page(open_day(".", friday)).is_empty()
 }

@@ -4,14 +4,15 @@ import extra/tui { Key, Mods, Style }
 import ./amounts { hours_in_day }
 import ./app { App, Tab }
 import ./entering { edit_generator, open_form, remove_generator }
+import ./exporting { current_page, has_stale_export }
 import ./form_view { show_form }
-import ./handover { Doubt }
 import ./help { show_help }
 import ./plan_view { show_plan }
 import ./replanning { carry_over_again, repeat_earlier_schedule }
 import ./switching { TooSoon }
 import ./tables { show_generators, show_hours }
 import ./toggling { extend, toggle, toggle_mark }
+import ./warnings { checks_for_screen, next_plan_reminder }
 import ./wording
 
 table tab_title(tab: Tab) -> Str {
@@ -59,9 +60,9 @@ pub fn show(edit app: App) -> Request {
 }
 
 fn show_instructions(app: App) {
-  page = app.instructions() catch TooSoon(breach) {
+  page = current_page(app) catch TooSoon(breach) {
     ui.text("There are no instructions while a minimum time is broken.")
-    ui.text(app.explain(breach), style: Style { color: :red })
+    ui.text(wording.breach_text(app.draft.plan, breach), style: Style { color: :red })
     ui.spacer()
     return
   }
@@ -93,46 +94,16 @@ fn status_line(app: App) {
     ui.text("Not saved: {problem}", style: Style { color: :red, bold: true })
   }
 
-  if not app.draft.plan.has_demand() {
-    warn("There's no demand yet. Press f to type it, or start with --forecast FILE.")
-  } else if wording.no_demand(app.draft.plan) is some(warning) {
-    warn(warning)
-  }
-
-  show_doubts(app)
-  if app.upset_day() is some(date) { warn(wording.upset_day(date)) }
-  if app.has_stale_export() { warn("The exported instructions are out of date.") }
+  for line in checks_for_screen(app) { show_message(line) }
+  if next_plan_reminder(app) is some(reminder) { show_message(reminder) }
+  if has_stale_export(app) { show_message("The exported instructions are out of date.") }
 
   // On a crowded screen, each paragraph keeps at least a row.
-  for line in app.notice.lines() { warn(line) }
+  for line in app.notice.lines() { show_message(line) }
   ui.label("{key_hints(app.tab)}  x export  ? help  q quit", style: Style { dim: true })
 }
 
-// Any more would crowd the chart off a small screen.
-const max_doubts_shown = 3
-
-fn show_doubts(app: App) {
-  doubts = app.doubts()
-  for doubt in doubts.first_items(max_doubts_shown) { warn(doubt_text(app, doubt)) }
-  if doubts.size > max_doubts_shown {
-    warn("The instructions list {doubts.size - max_doubts_shown} more to check.")
-  }
-}
-
-fn doubt_text(app: App, doubt: Doubt) -> Text {
-  match doubt {
-    :unchecked(reason) => "The hours carried over weren't checked: {reason}"
-    :differs(row, left) => {
-      name = app.draft.plan.generators[row].name
-      "{wording.left_as(name, left)}. Press c to carry that over."
-    }
-    :missing(name, left) => wording.missing(name, left)
-    :out_of_service(name) => wording.out_of_service(name)
-    :never_started(name) => wording.never_started(name)
-  }
-}
-
-fn warn(message: Str) { ui.text(message, style: Style { color: :yellow }) }
+fn show_message(message: Str) { ui.text(message, style: Style { color: :yellow }) }
 
 fn is_typed(letter: Char) -> Bool { ui.is_pressed(:char(letter)) }
 

@@ -1,8 +1,7 @@
-// What the screen and the page give the manager and the operators to check.
 import ./amounts { hours_in_day }
 import ./app { Tab }
 import ./desk { Desk }
-import ./generator { Carried, Generator }
+import ./exporting { current_page }
 import ./keys { down }
 import ./plan { Forecast, Plan }
 import ./reading { hours_in }
@@ -16,10 +15,10 @@ fn hours_said_to_lack_demand(text: Str) -> List<Int> {
   hours_in(rest.cut_text(" has no demand.").0.split_text(", ").list())
 }
 
-test "the page and every screen name just the hours with no demand, whatever else is in doubt" (
+test "the page and every screen name just the hours with no demand, whatever else is to check" (
   forecast: [Forecast; hours_in_day],
   is_blank: [Bool; hours_in_day],
-  has_other_doubts: Bool,
+  has_mismatches: Bool,
   tab: Tab,
 ) {
   var plan = Plan { ..campus([engine("###")]), forecast }
@@ -30,18 +29,18 @@ test "the page and every screen name just the hours with no demand, whatever els
   }
 
   var desk = Desk(plan)
-  if has_other_doubts {
+  if has_mismatches {
     left_on = engine("", Carried { is_on: true, hours: 1 })
     desk.app.earlier =
       :found(thursday_leaving(List.filled_by(4, i => Generator { ..left_on, name: "Unit {i}" })))
   }
 
-  page = desk.app.instructions()
+  page = current_page(desk.app)
   expect hours_said_to_lack_demand(page.cut_text("Running as the day begins").0) == blank
-  expect desk.app.checks().size == min(blank.size, 1) + if has_other_doubts { 4 } else { 0 }
+  expect checks_for_page(desk.app).size == min(blank.size, 1) + if has_mismatches { 4 } else { 0 }
 
   // The Instructions screen has the page above these rows.
-  status = desk.press("{Int(tab) + 1}").lines().last_items(if has_other_doubts { 8 } else { 4 })
+  status = desk.press("{Int(tab) + 1}").lines().last_items(if has_mismatches { 8 } else { 4 })
   if blank.size == hours_in_day {
     expect status.any(line => line.starts_with("There's no demand yet."))
   } else {
@@ -58,7 +57,7 @@ test "hours that were typed on purpose don't hide a later generator's warning" {
   expect desk.press("").contains("The earlier plan leaves Diesel on 1 h.")
 }
 
-test "a long list of doubts is counted, and leaves room for the chart" {
+test "a long list of mismatches is counted, and leaves room for the chart" {
   var desk = Desk(campus([]))
   left_on = engine("", Carried { is_on: true, hours: 1 })
   desk.app.earlier =

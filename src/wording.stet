@@ -7,8 +7,7 @@ import ./generator { Carried, Generator }
 import ./plan { Plan }
 import ./sheet { Problem, Sheet }
 import ./stretch { Stretch }
-
-pub const clock_change = "The clocks change on this day, but it's planned as 24 hours."
+import ./switching { TooSoon }
 
 pub fn clock(hour: Boundary) -> Text { "{hour.zero_pad(2)}:00" }
 
@@ -22,34 +21,6 @@ pub fn money(amount: Money) -> Text { amount.text().with_commas() }
 
 pub fn carried(state: Carried) -> Text {
   "{if state.is_on { "on" } else { "off" }} {state.hours} h"
-}
-
-pub fn left_as(name: Str, left: Carried) -> Text {
-  "The earlier plan leaves {name} {carried(left)}"
-}
-
-pub fn missing(name: Str, left: Carried) -> Text {
-  "{left_as(name, left)}, but this plan doesn't have it."
-}
-
-pub fn out_of_service(name: Str) -> Text {
-  "The earlier plan leaves {name} out of service, but this plan runs it."
-}
-
-pub fn never_started(name: Str) -> Text {
-  "This plan takes {name} as running, but the earlier plan doesn't have it."
-}
-
-// Returns none if every hour has some demand.
-pub fn no_demand(plan: Plan) -> Text? {
-  claim (result is none) == every hour in plan.forecast { hour.demand_kw > 0 }
-
-  stretches = plan.stretches_without_demand().map(times)
-  if stretches.is_empty() { none } else { "The forecast for {stretches.join(", ")} has no demand." }
-}
-
-pub fn upset_day(date: time.Date) -> Text {
-  "The plan for {day(date)} doesn't begin as this one ends. Open it to check."
 }
 
 pub fn source_name(plan: Plan, source: Source) -> Text {
@@ -73,6 +44,10 @@ pub fn too_soon(generator: Generator, hour: Hour) -> Text {
   action = if was_on { "stops after running" } else { "starts after resting" }
   held = generator.hours_held(hour)
   "{generator.name} {action} {held} h of the {generator.min_hours(was_on)} h it needs."
+}
+
+pub fn breach_text(plan: Plan, breach: TooSoon) -> Text {
+  "At {clock(breach.hour)}, {too_soon(plan.generators[breach.generator], breach.hour)}"
 }
 
 pub fn problem_text(plan: Plan, sheet: Sheet, problem: Problem) -> Text {
