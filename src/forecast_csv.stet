@@ -1,5 +1,6 @@
 // Reads a day's forecast from a CSV file, which has one row for each hour.
 import csv
+import io
 import ./amounts { Hour, Kw, Price, hours_in_day }
 import ./plan { Forecast }
 import ./wording { clock }
@@ -17,6 +18,16 @@ pub BadHours is Shown {
       :missing(hour) => "there's no row for {clock(hour)}"
     }
   }
+}
+
+pub data BadForecast { reason: Text }
+
+pub BadForecast is Shown {
+  fn text(self) -> Text { "can't read the forecast: {@reason}" }
+}
+
+pub fn load_forecast(file: Path) -> [Forecast; hours_in_day] {
+  read_forecast(io.read_text(file)) catch e { fail BadForecast { reason: "{e}" } }
 }
 
 pub fn read_forecast(text: Str) -> [Forecast; hours_in_day] {

@@ -12,13 +12,12 @@ import extra/term_ui as ui
 import ./app { App }
 import ./exporting { export, has_stale_export, reread_export }
 import ./folder { lock_folder, plan_text }
-import ./forecast_csv { read_forecast }
 import ./opening { open_day }
-import ./replanning { replace_forecast, take_suggestion }
+import ./replanning { take_suggestion }
 import ./saving { SaveState }
 import ./versions { OwnVersions, Versions }
 import ./view
-import ./warnings { next_plan_reminder, screen_text }
+import ./warnings { next_plan_reminder }
 
 // The operators' page is only written by an export, which is refused if a minimum time is broken.
 claim never uses folder.save_instructions except [export]
@@ -33,12 +32,6 @@ data Options {
 
 Options is cli.Cli {
   folder as "FOLDER", date as "--date DATE", forecast as "--forecast FILE"
-}
-
-data BadForecast { reason: Text }
-
-BadForecast is Shown {
-  fn text(self) -> Text { "can't read the forecast: {@reason}" }
 }
 
 // How long the program has to finish after a signal such as SIGTERM.
@@ -84,21 +77,7 @@ fn has_clock_change(local: zone.Zone, date: time.Date) -> Bool {
 fn prepare(options: Options) -> App {
   local = zone.local(system.time_zone())
   date = options.date else tomorrow(local)
-  var app = open_day(options.folder.path(), date)
-  app.has_clock_change = has_clock_change(local, date)
-  if app.has_clock_change {
-    app.notice = "{screen_text(app.draft.plan, :clock_change)} {app.notice}"
-  }
-
-  if options.forecast is some(file) {
-    forecast = read_forecast(io.read_text(file.path())) catch e {
-      fail BadForecast { reason: "{e}" }
-    }
-
-    replace_forecast(edit app, forecast)
-  }
-
-  app
+  open_day(options.folder.path(), date, has_clock_change(local, date), options.forecast?.path())
 }
 
 fn complain(message: Str) -> u8 { io.report(1, "dayplan: {system.unquoted_line(message)}") }

@@ -166,8 +166,8 @@ fn set_carried(edit generators: List<Generator>, changes: [(Size, Carried)]) {
   for (i, carried) in changes { generators[i].carried = carried }
 }
 
-// A saved plan's forecast may have been corrected by hand, so replacing it is never silent.
-pub fn replace_forecast(edit app: App, forecast: [Forecast; hours_in_day]) {
+// Returns the number of hours in which any figure changed.
+pub fn replace_forecast(edit app: App, forecast: [Forecast; hours_in_day]) -> Int {
   spec before = old app.draft.plan
   claim app.draft.plan == Plan { ..before, forecast }
   claim if app.draft.plan != before { app.draft.undoes_to(before) }
@@ -178,7 +178,5 @@ pub fn replace_forecast(edit app: App, forecast: [Forecast; hours_in_day]) {
   }
 
   app.draft.change(plan => plan.forecast = forecast)
-  if changed > 0 and app.saving.may_have_file {
-    app.notice = "{wording.forecast_replaced(changed)}\n{app.notice}"
-  }
+  changed
 }

@@ -1,4 +1,5 @@
-// How amounts and problems are put into words, on the screen and in the instructions alike.
+// The words for amounts, times and problems, which the screens and the page share. Any other
+// message is worded in the module that decides to give it.
 import time
 import zone
 import ./amounts { Boundary, Hour, Money }
@@ -58,9 +59,4 @@ pub fn problem_text(plan: Plan, sheet: Sheet, problem: Problem) -> Text {
     :uncovered => worst_loss(plan, balance)
     :surplus => "Supply is {kw(balance.surplus)} over demand."
   }
-}
-
-pub fn forecast_replaced(hours: Int) -> Text {
-  them = if hours == 1 { "it" } else { "them" }
-  "{hours.with_noun("hour", "hours")} changed with the new forecast. Press u to bring {them} back."
 }
