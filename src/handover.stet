@@ -10,7 +10,14 @@ import ./plan { Plan }
 pub type Neighbor = no_plan | unreadable(reason: Text) | found(plan: Plan)
 
 // Two plans that have no other between them.
-pub data Handover { from: read Plan, to: read Plan } where from.date < to.date
+pub type Handover { pub readonly from: read Plan, pub readonly to: read Plan, from_roster: Roster }
+  claim @from.date < @to.date and @from_roster.generators == @from.generators
+
+pub fn Handover.new(from: Plan, to: Plan) -> Handover {
+  require from.date < to.date
+
+  Handover { from, to, from_roster: Roster(from.generators) }
+}
 
 // `row` is a generator's position in the later plan, and `left` is what the earlier one leaves.
 pub type Mismatch =
@@ -46,10 +53,9 @@ pub fn Handover.differences(self) -> List<(Size, Carried)> {
     }
   }
 
-  roster = Roster(@from.generators)
   var differences = List<(Size, Carried)>()
   for i, later in @to.generators {
-    left = @left(roster.namesake(later) else continue)
+    left = @left(@from_roster.namesake(later) else continue)
     if left != later.carried { differences.push((i, left)) }
   }
 
@@ -104,8 +110,7 @@ fn Handover.never_started(self) -> List<Generator> {
         and every earlier in @from.generators { not has_same_name(earlier, later) })
   }
 
-  roster = Roster(@from.generators)
-  @to.generators.filter(later => later.carried.is_on and roster.namesake(later) is none)
+  @to.generators.filter(later => later.carried.is_on and @from_roster.namesake(later) is none)
 }
 
 // Every way in which the later plan doesn't begin as the earlier one ends.

@@ -1,7 +1,6 @@
 // Gathers what the folder knows about a day, as the program starts, and words the opening notice.
 import time
 import ./app { App }
-import ./draft { Draft }
 import ./folder { load_first_after, load_instructions, load_latest_before, load_plan }
 import ./forecast_csv { load_forecast }
 import ./handover { Neighbor }
@@ -63,7 +62,7 @@ pub fn open_day(
 
   is_new = saved is none
   var app = App {
-    draft: Draft(saved else new_plan(date, earlier)),
+    ..App(saved else new_plan(date, earlier)),
     saving: SaveState(has_file: not is_new),
     exported: load_instructions(folder, date),
     earlier,
@@ -104,10 +103,10 @@ fn opening_notice(app: App, is_new: Bool, hours_replaced: Int) -> Text {
   "{replaced_text(hours_replaced)}\n{paragraph}"
 }
 
-fn new_day_text(date: time.Date, earlier: Neighbor) -> Text {
-  :found(plan) =
-    earlier else return "This is the first plan. Press g to say how much the grid can supply."
+const first_plan_text = "This is the first plan. Press g to say how much the grid can supply."
 
+fn new_day_text(date: time.Date, earlier: Neighbor) -> Text {
+  :found(plan) = earlier else return first_plan_text
   var text = "Carried over from {wording.day(plan.date)}."
   if time.days_between(plan.date, date) > 1 { text.add(" Check that nothing has switched since.") }
   text

@@ -144,7 +144,7 @@ pub fn carry_over_again(edit app: App) {
   }
 
   differences = match app.earlier {
-    :found(earlier) => Handover { from: earlier, to: app.draft.plan }.differences()
+    :found(earlier) => Handover(earlier, app.draft.plan).differences()
     :no_plan | :unreadable(_) => []
   }
 

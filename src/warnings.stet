@@ -29,7 +29,7 @@ fn find_checks(app: App) -> List<Check> {
   claim every mismatch: Mismatch {
     result.has(:mismatch(mismatch))
       == (app.earlier is :found(earlier)
-        and Handover { from: earlier, to: app.draft.plan }.mismatches().has(mismatch))
+        and Handover(earlier, app.draft.plan).mismatches().has(mismatch))
   }
 
   var checks = List<Check>()
@@ -42,7 +42,7 @@ fn find_checks(app: App) -> List<Check> {
     :no_plan => {}
     :unreadable(reason) => checks.push(:earlier_unreadable(reason))
     :found(earlier) => {
-      handover = Handover { from: earlier, to: app.draft.plan }
+      handover = Handover(earlier, app.draft.plan)
       checks.append(handover.mismatches().map(mismatch => Check.mismatch(mismatch)))
     }
   }
@@ -137,7 +137,6 @@ pub fn next_plan_reminder(app: App) -> Text? {
   // A first plan that's only been looked at isn't kept, so the next day has nothing to fit.
   if app.earlier is :no_plan and not app.saving.may_have_file { return none }
   :found(next) = app.next else return none
-  handover = Handover { from: app.draft.plan, to: next }
-  if handover.mismatches().is_empty() { return none }
+  if Handover(app.draft.plan, next).mismatches().is_empty() { return none }
   "The plan for {wording.day(next.date)} doesn't begin as this one ends. Open it to check."
 }
