@@ -1,13 +1,16 @@
 // These tests save two days that may not fit together, and read what people are then told.
 import system { FakeDisk }
-import ./amounts { Hour, hours_in_day, max_hours }
+import ./amounts { Hour, max_hours }
+import ./app { App, Tab }
 import ./desk { screen_of }
 import ./exporting { current_page }
 import ./folder { save_plan }
-import ./generator { Carried, Generator, Mark, no_marks }
+import ./generator { Mark, no_marks }
+import ./opening { open_day }
 import ./samples { campus, friday }
 import ./versions { OwnVersions, Versions }
 import ./warnings { checks_for_page }
+import ./wording
 
 with Fs, Disk, FileInfo, FileControl = FakeDisk.new(), OwnVersions = Versions {}
 
@@ -147,7 +150,11 @@ test "the page names just the generators that it doesn't take as they were left"
   expect page.contains("earlier plan") == units.any(unit => unit.count_mismatches(days) > 0)
 }
 
-test "every screen names them too, or counts them" (units: [Unit; 3], days: Days, tab: app.Tab) {
+test "every screen names or counts the generators that aren't taken as they were left" (
+  units: [Unit; 3],
+  days: Days,
+  tab: Tab,
+) {
   run_as_written()
   shown = screen_of(App { ..open_day(".", save_both(units, days)), tab })
   unlisted = units.sum(unit => unit.count_mismatches(days)) - 3
@@ -165,7 +172,10 @@ test "every screen names them too, or counts them" (units: [Unit; 3], days: Days
   expect shown.contains("list {unlisted} more to check") == (unlisted > 0)
 }
 
-test "the earlier day says so too, exactly when the two don't fit" (drawn: [Unit; 3], days: Days) {
+test "the earlier day points to the later one exactly when the two don't fit" (
+  drawn: [Unit; 3],
+  days: Days,
+) {
   run_as_written()
 
   // Each is tried alone too, since one that doesn't fit would hide the others.
