@@ -80,8 +80,8 @@ None.
 
 ### Warnings
 - The page begins with the things to check: a clock change, then one line that names every stretch
-  with no demand, then each mismatch with the earlier plan, or that it can't be read. The export
-  counts those and the problems as its warnings.
+  with no demand, then each mismatch with the earlier plan, or that it can't be read. None of those
+  blocks the export, which counts them and the problems as its warnings.
 - The screen keeps those checks in view, apart from the clock change, but names only three
   mismatches and counts the rest. If no hour has any demand, it says that there's no demand yet.
 - While the next plan has a mismatch with this one, or the exported page is out of date, the program
