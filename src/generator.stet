@@ -1,8 +1,7 @@
 // A generator, the hours that it's planned to run, their marks, and its minimum running and resting
 // times.
-import arrays
 import ./amounts { Boundary, Hour, Hours, Kw, RunningCost, StartCost, hours_in_day, max_hours }
-import ./stretch { Stretch, stretches_of }
+import ./stretch { Stretch, stretches_where }
 
 pub type Name = Text where is_name(it), "must be one line that isn't blank"
 
@@ -83,7 +82,7 @@ pub fn Generator.stretches_marked(self, mark: Mark) -> List<Stretch> {
       and (stretch.to == hours_in_day or @marks[stretch.to] != mark)
   }
 
-  stretches_of(arrays.map(@marks, each => each == mark))
+  stretches_where(hour => @marks[hour] == mark)
 }
 
 // Sets a mark and the state that goes with it. If the hour has that mark, it's cleared from there

@@ -1,11 +1,10 @@
 // Everything that the energy manager enters for one day.
-import arrays
 import json { Json }
 import time
 import ./amounts { Kw, Price, hours_in_day }
 import ./generator { Generator, Mark, is_carried_from, no_marks }
 import ./naming { Roster, has_distinct_names, has_same_name }
-import ./stretch { Stretch, stretches_of }
+import ./stretch { Stretch, stretches_where }
 
 // What's expected in one hour. `price` is the grid's.
 pub data Forecast { demand_kw: Kw = 0, solar_kw: Kw = 0, price: Price = 0 }
@@ -30,7 +29,7 @@ pub fn Plan.stretches_without_demand(self) -> List<Stretch> {
     (figures.demand_kw == 0) == any stretch in result { stretch.from <= hour < stretch.to }
   }
 
-  stretches_of(arrays.map(@forecast, figures => figures.demand_kw == 0))
+  stretches_where(hour => @forecast[hour].demand_kw == 0)
 }
 
 // Whether `after` has the hours of `before`'s namesake in `earlier` wherever there's no mark, and

@@ -7,9 +7,9 @@ pub data Stretch { from: Hour, to: Boundary } where from < to
 pub fn Stretch.has(self, hour: Hour) -> Bool { @from <= hour < @to }
 
 // Gathers the hours that are chosen into stretches, in order.
-pub fn stretches_of(is_chosen: [Bool; hours_in_day]) -> List<Stretch> {
+pub fn stretches_where(is_chosen: fn(Hour) -> Bool) -> List<Stretch> {
   claim every hour: Hour {
-    is_chosen[hour] == any stretch in result { stretch.from <= hour < stretch.to }
+    is_chosen(hour) == any stretch in result { stretch.from <= hour < stretch.to }
   }
 
   // No two touch, so each is as long as it can be.
@@ -20,10 +20,10 @@ pub fn stretches_of(is_chosen: [Bool; hours_in_day]) -> List<Stretch> {
   var stretches = List<Stretch>()
   for hour in 0..hours_in_day {
     invariant every stretch in stretches {
-      stretch.to <= hour and every each in stretch.from..stretch.to { is_chosen[each] }
+      stretch.to <= hour and every each in stretch.from..stretch.to { is_chosen(each) }
     }
 
-    if not is_chosen[hour] { continue }
+    if not is_chosen(hour) { continue }
     if edit stretches.last() is some(last) and last.to == hour {
       last.to = hour + 1
     } else {
