@@ -204,13 +204,16 @@ table mark_letter(mark: Mark) -> Str? {
 // A mark's letter fills the cell, except that a "!" or a load's bar stays if there's room for both.
 // The "!" can be spared, since the problems are listed.
 fn Look.marked_cell(self, letter: Str, width: Size) -> Cell {
-  text: Text = match self {
-    :too_soon(_) if width > 1 => "!" + letter.repeat(width - 1)
-    :running(_, _) => letter + @cell(width - 1).text
-    else => letter.repeat(width)
+  match self {
+    :under_cursor(_, _) => Cell { ..@cell(width), text: letter.repeat(width) }
+    :too_soon(_) if width == 1 => Cell { text: letter, style: alarm }
+    :too_soon(_) => Cell { text: "!" + letter.repeat(width - 1), style: alarm }
+    :running(_, _) => {
+      rest = @cell(width - 1)
+      Cell { text: letter + rest.text, style: rest.style }
+    }
+    :resting => Cell { text: letter.repeat(width), style: Style { color: :yellow } }
   }
-
-  Cell { text, style: if self is :resting { Style { color: :yellow } } else { @cell(width).style } }
 }
 
 fn Pen.draw_cover(edit self, edit frame: Frame, balances: [Balance]) {
